@@ -1,0 +1,33 @@
+// What the planner provides. Products and weeks are identified by their positions in a Problem.
+
+pub const minutes_per_week = 7 * 24 * 60
+
+// The upper limits are far beyond any real line. They keep the totals within an Int.
+pub type Units = Int where 0 <= it <= 1_000_000_000
+pub type BatchSize = Int where 1 <= it <= 1_000_000_000
+pub type Speed = Decimal(2) where 0 < it <= 1_000_000_000
+pub type Price = Decimal(6) where 0 <= it <= 1_000_000_000
+pub type Minutes = Int where 0 <= it <= minutes_per_week
+pub type ShelfLife = Int where 1 <= it <= 1_000_000_000
+
+pub data Product {
+  name: Text,
+  units_per_hour: Speed,
+  batch_size: BatchSize,
+  // The number of weeks in which a unit may ship, counting the week in which it's made.
+  shelf_life: ShelfLife,
+  holding_cost: Price,  // For each unit in stock at the end of a week.
+  opening_stock: Units,
+  opening_life: Size,  // The opening stock may ship in this many weeks at the start of the plan.
+  demand: List<Units>,  // By week.
+  changeover_to: List<Minutes>,  // By the product that follows this one.
+}
+
+pub data Week { name: Text, minutes: Minutes }
+
+pub data Problem {
+  products: List<Product>,
+  weeks: List<Week>,
+  changeover_cost: Price,  // For each hour.
+  set_up_for: Size?,       // The product that the line last ran, or none if it starts clean.
+}

@@ -1,0 +1,83 @@
+// Projects one product's stock from what's made in each week. Demand ships as soon as there's stock
+// for it, and the oldest stock goes first.
+import ./problem { Product }
+
+pub data StockWeek {
+  opening: Int,
+  made: Int,
+  shipped: Int,
+  closing: Int,
+  original: Int,  // The part of `closing` that's left from the plan's opening stock.
+  overdue: Int,   // Demand from this week or earlier that hasn't shipped by the end of it.
+}
+
+// Says what a correct projection holds in one week, given the week before it.
+pub spec fn follows(product: Product, week: Int, before: StockWeek, now: StockWeek) -> Bool {
+  expired = if week < product.opening_life { 0 } else { before.original }
+  ordered = before.overdue + (product.demand.get(week) else 0)
+
+  now.opening == before.closing
+    and now.opening + now.made - now.shipped == now.closing
+    and now.shipped == min(ordered, now.opening + now.made - expired)
+    and now.overdue == ordered - now.shipped
+    and now.original == max(before.original - now.shipped, expired)
+}
+
+spec fn is_possible(now: StockWeek) -> Bool {
+  now.shipped >= 0 and now.overdue >= 0 and 0 <= now.original <= now.closing
+}
+
+// Returns the state that the first week starts from.
+pub fn start(product: Product) -> StockWeek {
+  stock = product.opening_stock
+  StockWeek { opening: stock, made: 0, shipped: 0, closing: stock, original: stock, overdue: 0 }
+}
+
+pub spec fn is_projection(product: Product, made: [Size], stock: [StockWeek]) -> Bool {
+  stock.size == made.size and every week in 0..stock.size {
+    before = if week == 0 { start(product) } else { stock[week - 1] }
+    stock[week].made == made[week] and follows(product, week, before, stock[week])
+  }
+}
+
+// `made` has the units that are produced in each week.
+pub fn project(product: Product, made: [Size]) -> List<StockWeek> {
+  require made.size == product.demand.size
+  claim is_projection(product, made, result)
+
+  // Nothing ships that isn't there, or that hasn't been ordered yet.
+  claim every now in result { is_possible(now) }
+
+  // Every unit that was ordered has either shipped or is counted as overdue.
+  claim every week in 0..result.size {
+    product.demand[..week + 1].sum()
+      == result[..week + 1].sum(now => now.shipped) + result[week].overdue
+  }
+
+  var stock = List<StockWeek>()
+  for week, units in made {
+    invariant is_projection(product, made[..week], stock)
+    invariant every now in stock { is_possible(now) }
+
+    before = stock.last() else start(product)
+    stock.push(next_week(product, week, before, units))
+  }
+
+  stock
+}
+
+fn next_week(product: Product, week: Size, before: StockWeek, made: Size) -> StockWeek {
+  ordered = before.overdue + product.demand[week]
+  from_original = if week < product.opening_life { min(before.original, ordered) } else { 0 }
+  from_runs = min(before.closing - before.original + made, ordered - from_original)
+  shipped = from_original + from_runs
+
+  StockWeek {
+    opening: before.closing,
+    made,
+    shipped,
+    closing: before.closing + made - shipped,
+    original: before.original - from_original,
+    overdue: ordered - shipped,
+  }
+}
