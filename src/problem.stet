@@ -31,3 +31,13 @@ pub data Problem {
   changeover_cost: Price,  // For each hour.
   set_up_for: Size?,       // The product that the line last ran, or none if it starts clean.
 }
+
+// Returns how long a run takes, rounded up to a whole minute.
+pub fn Product.run_minutes(self, batches: Size) -> Int {
+  (batches * @batch_size * 60 * 100).ceil_div(@units_per_hour.units)  // Speeds are in hundredths.
+}
+
+// Returns the minutes of cleaning between two runs. `from` is none if the line is clean.
+pub fn Problem.changeover(self, from: Size?, to: Size) -> Minutes {
+  if from is some(last) { @products[last].changeover_to[to] } else { 0 }
+}

@@ -12,7 +12,7 @@ pub data StockWeek {
 }
 
 // Says what a correct projection holds in one week, given the week before it.
-pub spec fn follows(product: Product, week: Int, before: StockWeek, now: StockWeek) -> Bool {
+spec fn follows(product: Product, week: Int, before: StockWeek, now: StockWeek) -> Bool {
   expired = if week < product.opening_life { 0 } else { before.original }
   ordered = before.overdue + (product.demand.get(week) else 0)
 
@@ -28,22 +28,23 @@ spec fn is_possible(now: StockWeek) -> Bool {
 }
 
 // Returns the state that the first week starts from.
-pub fn start(product: Product) -> StockWeek {
+fn start(product: Product) -> StockWeek {
   stock = product.opening_stock
   StockWeek { opening: stock, made: 0, shipped: 0, closing: stock, original: stock, overdue: 0 }
 }
 
-pub spec fn is_projection(product: Product, made: [Size], stock: [StockWeek]) -> Bool {
-  stock.size == made.size and every week in 0..stock.size {
+pub spec fn is_projection(product: Product, stock: [StockWeek]) -> Bool {
+  every week in 0..stock.size {
     before = if week == 0 { start(product) } else { stock[week - 1] }
-    stock[week].made == made[week] and follows(product, week, before, stock[week])
+    follows(product, week, before, stock[week])
   }
 }
 
 // `made` has the units that are produced in each week.
 pub fn project(product: Product, made: [Size]) -> List<StockWeek> {
   require made.size == product.demand.size
-  claim is_projection(product, made, result)
+  claim is_projection(product, result)
+  claim result.size == made.size and every week, now in result { now.made == made[week] }
 
   // Nothing ships that isn't there, or that hasn't been ordered yet.
   claim every now in result { is_possible(now) }
@@ -56,7 +57,8 @@ pub fn project(product: Product, made: [Size]) -> List<StockWeek> {
 
   var stock = List<StockWeek>()
   for week, units in made {
-    invariant is_projection(product, made[..week], stock)
+    invariant is_projection(product, stock)
+    invariant stock.size == week and every done, now in stock { now.made == made[done] }
     invariant every now in stock { is_possible(now) }
 
     before = stock.last() else start(product)
@@ -80,4 +82,49 @@ fn next_week(product: Product, week: Size, before: StockWeek, made: Size) -> Sto
     original: before.original - from_original,
     overdue: ordered - shipped,
   }
+}
+
+// Returns how much of what the runs made has shipped in these weeks.
+spec fn shipped_from_runs(product: Product, stock: [StockWeek]) -> Int {
+  last = stock.last() else return 0
+  stock.sum(now => now.shipped) - (product.opening_stock - last.original)
+}
+
+// All that's made by any week has shipped by the end of that week's shelf life, if the plan
+// reaches that far.
+pub spec fn ships_in_date(product: Product, stock: [StockWeek]) -> Bool {
+  every week in 0..stock.size { ships_by_expiry(product, stock, week) }
+}
+
+spec fn ships_by_expiry(product: Product, stock: [StockWeek], week: Int) -> Bool {
+  expiry = week + product.shelf_life
+  if week < 0 or expiry > stock.size { return true }
+  stock[..week + 1].sum(now => now.made) <= shipped_from_runs(product, stock[..expiry])
+}
+
+// The weekly balances add up to one for the whole period.
+proof fn totals_balance(product: Product, stock: [StockWeek], count: Int) {
+  require is_projection(product, stock), 1 <= count <= stock.size
+  claim product.opening_stock + stock[..count].sum(now => now.made)
+    == stock[..count].sum(now => now.shipped) + stock[count - 1].closing
+
+  if count > 1 { totals_balance(product, stock, count - 1) }
+}
+
+// Checks that no week closes with units from a run that are too old to ship in the next one.
+pub fn is_fresh(product: Product, stock: [StockWeek]) -> Bool {
+  proved require is_projection(product, stock)
+  claim result == ships_in_date(product, stock)
+
+  for week in 0..stock.size {
+    invariant every done in 0..week { ships_by_expiry(product, stock, done) }
+
+    expiry = week + product.shelf_life
+    if expiry > stock.size { continue }
+    proof totals_balance(product, stock, expiry)
+    last = stock[expiry - 1]
+    if last.closing - last.original > stock[week + 1..expiry].sum(now => now.made) { return false }
+  }
+
+  true
 }

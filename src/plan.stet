@@ -1,0 +1,136 @@
+// Turns a proposed list of runs into a Plan, which can only exist if it obeys the rules. Nothing
+// that proposes runs has to be trusted.
+import ./problem { Problem, Product }
+import ./stock { StockWeek }
+
+pub data Run { week: Size, product: Size, batches: Size }
+
+// A run with its times, which are the line's minutes since the start of the week. The changeover
+// comes just before `start`.
+pub data Slot { run: Run, units: Size, changeover: Int, start: Int, end: Int }
+
+pub type Violation = empty_run | out_of_order | overloaded | expires
+
+pub type Plan {
+  pub readonly problem: Problem,
+  pub readonly slots: List<Slot>,
+  pub readonly stock: List<List<StockWeek>>,  // By product, and then by week.
+}
+  claim is_timetable(@problem, @slots)
+  claim @stock.size == @problem.products.size
+  claim every id, product in @problem.products { is_sound(product, id, @slots, @stock[id]) }
+
+// The runs are whole batches. They follow each other with time to clean and to fill, and each ends
+// within its week.
+spec fn is_timetable(problem: Problem, slots: [Slot]) -> Bool {
+  every at in 0..slots.size {
+    is_whole(problem, slots[at])
+      and comes_after(problem, if at == 0 { none } else { slots[at - 1] }, slots[at])
+  }
+}
+
+spec fn is_whole(problem: Problem, slot: Slot) -> Bool {
+  product = problem.products.get(slot.run.product) else return false
+  week = problem.weeks.get(slot.run.week) else return false
+
+  slot.run.batches >= 1
+    and slot.units == slot.run.batches * product.batch_size
+    and (slot.end - slot.start) * product.units_per_hour.units >= slot.units * 60 * 100
+    and slot.end <= week.minutes
+}
+
+spec fn comes_after(problem: Problem, before: Slot?, slot: Slot) -> Bool {
+  last = before
+    else return slot.start == slot.changeover and is_cleaned(problem, problem.set_up_for, slot)
+
+  free_at = if last.run.week == slot.run.week { last.end } else { 0 }
+  last.run.week <= slot.run.week
+    and slot.start == free_at + slot.changeover
+    and is_cleaned(problem, last.run.product, slot)
+}
+
+spec fn is_cleaned(problem: Problem, after: Size?, slot: Slot) -> Bool {
+  id = after else return slot.changeover == 0
+  product = problem.products.get(id) else return false
+  product.changeover_to.get(slot.run.product) is some(minutes) and slot.changeover == minutes
+}
+
+spec fn output(slots: [Slot], id: Int, week: Int) -> Int {
+  slots.sum(slot => if slot.run.product == id and slot.run.week == week { slot.units } else { 0 })
+}
+
+// The stock is the projection of these runs, and none of what they make expires.
+spec fn is_sound(product: Product, id: Int, slots: [Slot], weeks: [StockWeek]) -> Bool {
+  weeks.size == product.demand.size
+    and stock.is_projection(product, weeks)
+    and (every week, now in weeks { now.made == output(slots, id, week) })
+    and stock.ships_in_date(product, weeks)
+}
+
+pub fn Plan.new(take problem: Problem, runs: [Run]) -> Plan fails Violation {
+  claim if succeeds { result.problem == old problem }
+
+  slots = timetable(problem, runs)
+  var projections = List<List<StockWeek>>()
+  for id, product in problem.products {
+    invariant projections.size == id
+    invariant every done in 0..id {
+      is_sound(problem.products[done], done, slots, projections[done])
+    }
+
+    projections.push(checked_stock(product, id, slots))
+  }
+
+  Plan { problem, slots, stock: projections }
+}
+
+fn timetable(problem: Problem, runs: [Run]) -> List<Slot> fails Violation {
+  claim if succeeds { is_timetable(problem, result) }
+
+  var slots = List<Slot>()
+  for run in runs {
+    invariant is_timetable(problem, slots)
+
+    slots.push(next_slot(problem, slots.last(), run))
+  }
+
+  slots
+}
+
+fn next_slot(problem: Problem, before: Slot?, run: Run) -> Slot fails Violation {
+  claim if succeeds {
+    is_whole(problem, result) and comes_after(problem, before, result)
+  }
+
+  if run.batches == 0 { fail Violation.empty_run }
+  var set_up_for = problem.set_up_for, free_at = 0
+  if before is some(last) {
+    if run.week < last.run.week { fail Violation.out_of_order }
+    if run.week == last.run.week { free_at = last.end }
+    set_up_for = last.run.product
+  }
+
+  product = problem.products[run.product]
+  changeover = problem.changeover(set_up_for, run.product)
+  start = free_at + changeover
+  end = start + product.run_minutes(run.batches)
+  if end > problem.weeks[run.week].minutes { fail Violation.overloaded }
+
+  Slot { run, units: run.batches * product.batch_size, changeover, start, end }
+}
+
+fn checked_stock(product: Product, id: Size, slots: [Slot]) -> List<StockWeek> fails Violation {
+  claim if succeeds { is_sound(product, id, slots, result) }
+
+  var made = List<Size>.filled(product.demand.size, 0)
+  for at, slot in slots {
+    invariant made.size == product.demand.size
+    invariant every week in 0..made.size { made[week] == output(slots[..at], id, week) }
+
+    if slot.run.product == id { made[slot.run.week] += slot.units }
+  }
+
+  weeks = stock.project(product, made)
+  if not stock.is_fresh(product, weeks) { fail Violation.expires }
+  weeks
+}
