@@ -1,0 +1,118 @@
+const heading = "product,units_per_hour,batch_size,shelf_life_weeks,holding_cost,opening_stock"
+
+fn good() -> Sheets {
+  Sheets {
+    products: "{heading}\ncola,1200.5,100,8,0.02,40\nlime,600,50,2,0.1,0\n",
+    weeks: "week,minutes\nW1,2400\nW2,0\n",
+    demand: "product,W1,W2\ncola,10,20\nlime,,40\n",
+    changeovers: "from,cola,lime\ncola,,90\nlime,15,0\n",
+  }
+}
+
+fn complaint(sheets: Sheets) -> Text {
+  _ = parse(sheets, 0) catch e { return "{e.sheet.file}: {e.message}" }
+  "accepted"
+}
+
+fn with_products(rows: Str) -> Text { complaint(Sheets { ..good(), products: "{heading}{rows}" }) }
+
+fn with_demand(demand: Str) -> Text { complaint(Sheets { ..good(), demand }) }
+
+test "the four tables make a problem" {
+  parsed = parse(good(), 75)
+  expect parsed.weeks == [Week { name: "W1", minutes: 2400 }, Week { name: "W2", minutes: 0 }]
+  expect parsed.products[0] == Product {
+    name: "cola",
+    units_per_hour: 1200.5,
+    batch_size: 100,
+    shelf_life: 8,
+    holding_cost: 0.02,
+    opening_stock: 40,
+    opening_life: 8,
+    demand: [10, 20],
+    changeover_to: [0, 90],
+  }
+
+  expect parsed.products[1].demand == [0, 40] and parsed.products[1].changeover_to == [15, 0]
+}
+
+test "rows and columns are matched by name, as a spreadsheet saves them" {
+  shuffled = Sheets {
+    ..good(),
+    weeks: "\u{feff}minutes, week\r\n2400, W1\r\n0, W2\r\n,\r\n",
+    demand: "\u{feff}, W2, W1\r\nlime, 40,\r\n,,\r\n\"cola\",20,10\r\n",
+    changeovers: ",lime,cola\ncola,90,-\nlime,-,15\n",
+  }
+
+  expect parse(shuffled, 75) == parse(good(), 75)
+}
+
+test "the opening stock may be given a shorter life" {
+  products = "{heading},opening_weeks_left\ncola,1,1,8,0,40,3\nlime,1,1,2,0,0,\n"
+  parsed = parse(Sheets { ..good(), products }, 0)
+  expect parsed.products[0].opening_life == 3 and parsed.products[1].opening_life == 2
+  expect with_products(",opening_weeks_left\ncola,1,1,8,0,40,9\nlime,1,1,2,0,0,\n")
+    == "products.csv: cola: opening_weeks_left is more than shelf_life_weeks"
+}
+
+test "a product's number that's out of range is refused, with its line and column" {
+  (row, column) = each(
+    ("cola,0,1,1,0,0", "units_per_hour"),
+    ("cola,1,0,1,0,0", "batch_size"),
+    ("cola,1,1,0,0,0", "shelf_life_weeks"),
+    ("cola,1,1,1,-1,0", "holding_cost"),
+    ("cola,1,1,1,0,", "opening_stock"),
+  )
+  message = with_products("\n{row}\n")
+  expect message.starts_with("products.csv: line 2") and message.contains(column)
+}
+
+test "names have to be unique, and match across the tables" {
+  expect with_products("\n") == "products.csv: there are no products"
+  expect with_products("\na,1,1,1,0,0\na,1,1,1,0,0") == `products.csv: "a" is listed twice`
+  expect with_demand("") == "demand.csv: the file is empty"
+  expect with_demand("p,W1\ncola,1\nlime,1") == `demand.csv: there's no column for "W2"`
+  expect with_demand("p,W1,W3\n") == `demand.csv: the column "W3" isn't in weeks.csv`
+  expect with_demand("p,W1,W2,W1\n") == `demand.csv: "W1" is listed twice`
+  expect with_demand("p,W1,W2\ncola,1,1") == `demand.csv: there's no row for "lime"`
+  expect with_demand("p,W1,W2\nCola,1,1") == `demand.csv: the row "Cola" isn't in products.csv`
+  expect with_demand("p,W1,W2\ncola,1") == "demand.csv: line 2: expected 3 cells, as in the header"
+}
+
+test "demand is a whole number in range" {
+  cell = each("-1", "1.5", "x", "1000000001", "99999999999999999999")
+  expect with_demand("p,W1,W2\ncola,1,1\nlime,1,{cell}")
+    == `demand.csv: line 3, column "W2": expected a whole number from 0 to 1000000000`
+}
+
+test "a changeover is needed between any two products, and not from one to itself" {
+  expect complaint(Sheets { ..good(), changeovers: ",cola,lime\ncola,,\nlime,1," })
+    == `changeovers.csv: line 2, column "lime": expected whole minutes from 0 to 10080`
+  expect complaint(Sheets { ..good(), changeovers: ",cola,lime\ncola,5,1\nlime,1," })
+    == `changeovers.csv: line 2, column "cola": expected 0 or a blank, from a product to itself`
+}
+
+test "a damaged table is refused, or gives a problem of the right shape" (
+  sheet: Sheet,
+  position: u8,
+  replacement: Text?,
+) {
+  var sheets = good()
+  edit text = match sheet {
+    :products => sheets.products
+    :weeks => sheets.weeks
+    :demand => sheets.demand
+    :changeovers => sheets.changeovers
+  }
+
+  at = Int(position) % text.size
+  text = if replacement is some(new) {
+    "{text[..at]}{new}{text[at + 1..]}"
+  } else {
+    copy text[..at]
+  }
+
+  parsed = parse(sheets, 0) catch _ { return }
+  expect parsed.products.all(product => product.demand.size == parsed.weeks.size)
+  expect parsed.products.all(product => product.changeover_to.size == parsed.products.size)
+}
