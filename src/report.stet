@@ -1,0 +1,138 @@
+// Writes a Plan as text, for the planner to read.
+import printf
+import unicode { Align }
+import ./late { Late }
+import ./plan { Plan, Slot }
+import ./problem { Problem }
+
+pub fn render(plan: Plan) -> Text {
+  [run_list(plan), projected_stock(plan), late_demand(plan), totals(plan)].join("\n")
+}
+
+// The first `left_columns` are aligned left, and the rest are numbers.
+fn columns(rows: [List<Text>], left_columns: Size, count: Size) -> Text {
+  unicode.format_table(rows, List<Align>.filled_by(count, at => if at < left_columns {
+    :left
+  } else {
+    :right
+  }))
+}
+
+fn printable(name: Str) -> Text { printf.replace_control_chars(name) }
+
+fn run_list(plan: Plan) -> Text {
+  var rows: List<List<Text>> = [
+    ["week", "product", "batches", "units", "changeover", "start", "end"],
+  ]
+  for slot in plan.slots {
+    numbers = [slot.run.batches, slot.units, slot.changeover, slot.start, slot.end]
+    names: List<Text> = [
+      plan.problem.weeks[slot.run.week].name,
+      plan.problem.products[slot.run.product].name,
+    ]
+    rows.push(names + numbers.map(number => number.with_commas()))
+  }
+
+  runs = if plan.slots.is_empty() { "No runs.\n" } else { columns(rows, 2, 7) }
+  "RUN LIST (times are line minutes from the start of the week)\n{runs}\n{line_time(plan)}"
+}
+
+fn line_time(plan: Plan) -> Text {
+  var rows: List<List<Text>> = [["week", "runs", "filling", "changeover", "idle", "available"]]
+  for at, week in plan.problem.weeks {
+    slots = plan.slots.filter(slot => slot.run.week == at)
+    filling = slots.sum(slot => slot.end - slot.start)
+    changeover = slots.sum(slot => slot.changeover)
+    numbers = [slots.size, filling, changeover, week.minutes - filling - changeover, week.minutes]
+    names: List<Text> = [week.name]
+    rows.push(names + numbers.map(number => number.with_commas()))
+  }
+
+  "LINE TIME (minutes)\n{columns(rows, 1, 6)}"
+}
+
+fn projected_stock(plan: Plan) -> Text {
+  var rows: List<List<Text>> = [
+    ["product", "week", "opening", "made", "shipped", "closing", "demand", "overdue"],
+  ]
+  for id, product in plan.problem.products {
+    for at, now in plan.stock[id] {
+      numbers = [now.opening, now.made, now.shipped, now.closing, product.demand[at], now.overdue]
+      names: List<Text> = [product.name, plan.problem.weeks[at].name]
+      rows.push(names + numbers.map(number => number.with_commas()))
+    }
+  }
+
+  "PROJECTED STOCK (units)\n{columns(rows, 2, 8)}{expired_stock(plan)}"
+}
+
+// Warns of opening stock that goes out of date before anyone orders it.
+fn expired_stock(plan: Plan) -> Text {
+  var warnings = ""
+  for id, product in plan.problem.products {
+    if plan.stock[id].get(product.opening_life) is some(now) and now.original > 0 {
+      week = plan.problem.weeks[product.opening_life]
+      warnings.add("Warning: the stock of {printable(product.name)} includes ")
+      warnings.add("{now.original.with_commas()} that can't ship from {printable(week.name)} on, ")
+      warnings.add("because the opening stock has expired.\n")
+    }
+  }
+
+  warnings
+}
+
+fn late_demand(plan: Plan) -> Text {
+  var rows: List<List<Text>> = [["due", "product", "ordered", "late", "ships"]]
+  for due, week in plan.problem.weeks {
+    for id, product in plan.problem.products {
+      ordered = product.demand[due]
+      found = late.find(ordered, due, plan.stock[id]) else continue
+      ships = describe_deliveries(plan.problem, found)
+      rows.push([week.name, product.name, ordered.with_commas(), found.units.with_commas(), ships])
+    }
+  }
+
+  if rows.size == 1 { return "LATE DEMAND\nNone.\n" }
+  "LATE DEMAND\n{columns(rows, 2, 4)}"
+}
+
+fn describe_deliveries(problem: Problem, found: Late) -> Text {
+  var parts = found.deliveries.map(delivery => {
+    "{delivery.units.with_commas()} in {problem.weeks[delivery.week].name}"
+  })
+
+  if found.unmet() > 0 { parts.push("{found.unmet().with_commas()} not in this plan") }
+  parts.join("; ")
+}
+
+fn totals(plan: Plan) -> Text {
+  minutes = plan.slots.sum(slot => slot.changeover)
+  changeover = cents(i128(plan.problem.changeover_cost.units) * minutes, 60)
+
+  var held: i128 = 0
+  for id, product in plan.problem.products {
+    held += i128(product.holding_cost.units) * plan.stock[id].sum(now => now.closing)
+  }
+
+  holding = cents(held, 1)
+  lateness = plan.stock.sum(weeks => weeks.sum(now => now.overdue))
+  rows: List<List<Text>> = [
+    ["runs", plan.slots.size.with_commas()],
+    ["late unit-weeks", lateness.with_commas()],
+    ["changeover minutes", minutes.with_commas()],
+    ["changeover cost", money(changeover)],
+    ["holding cost", money(holding)],
+    ["total cost", money(changeover + holding)],
+  ]
+
+  "TOTALS\n{columns(rows, 1, 2)}"
+}
+
+// Divides an amount in millionths, which is how a Price is counted, and rounds it to hundredths.
+fn cents(millionths: i128, divisor: Int) -> i128 {
+  millionths.div_round(divisor * 10_000, :half_up) else panic("the divisor is positive")
+}
+
+fn money(amount: i128) -> Text {
+  "{amount / 100}.{Int(amount % 100).zero_pad(2)}".with_commas()
+}
