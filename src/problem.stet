@@ -41,3 +41,11 @@ pub fn Product.run_minutes(self, batches: Size) -> Int {
 pub fn Problem.changeover(self, from: Size?, to: Size) -> Minutes {
   if from is some(last) { @products[last].changeover_to[to] } else { 0 }
 }
+
+// Returns how many batches a run can make in this time.
+pub fn Product.batches_within(self, minutes: Int) -> Int {
+  max(minutes, 0) * @units_per_hour.units / (@batch_size * 60 * 100)
+}
+
+// This is for comparing plans. The costs that are printed are exact.
+pub fn to_float(price: Price) -> F64 { F64(price.units) / 1_000_000.0 }

@@ -1,5 +1,6 @@
 // Small problems for the other modules' tests.
-import ./problem { Minutes, Problem, Product, Units, Week }
+import random
+import ./problem { Minutes, Price, Problem, Product, Speed, Units, Week }
 
 // Returns a product whose batch of 100 takes an hour, and that keeps for a year.
 pub fn product(take demand: List<Units>) -> Product {
@@ -27,5 +28,39 @@ pub fn problem(products: [Product], minutes: [Minutes]) -> Problem {
     weeks: List.filled_by(minutes.size, week => Week { name: "w{week}", minutes: minutes[week] }),
     changeover_cost: 60,
     set_up_for: none,
+  }
+}
+
+// Returns a problem with small, odd numbers: short lives, closed weeks, and changeovers that may be
+// quicker by way of a third product.
+pub fn awkward(seed: u64, product_count: Size, week_count: Size) -> Problem {
+  var rng = random.new(seed)
+  products = List.filled_by(product_count, id => {
+    shelf_life = rng.between(1, week_count + 1)
+    Product {
+      name: "p{id}",
+      units_per_hour: Speed.units(rng.between(500, 2000)),
+      batch_size: rng.between(5, 12),
+      shelf_life,
+      holding_cost: Price.units(rng.below(5) * 500_000),
+      opening_stock: max(rng.between(-20, 20), 0),
+      opening_life: rng.between(0, shelf_life),
+      demand: List<Units>.filled_by(week_count, _ => max(rng.between(-4, 12), 0)),
+      changeover_to: List<Minutes>.filled_by(product_count, to => if to == id {
+        0
+      } else {
+        rng.below(60)
+      }),
+    }
+  })
+
+  Problem {
+    products,
+    weeks: List.filled_by(week_count, week => Week {
+      name: "w{week}",
+      minutes: max(rng.between(-10, 100), 0) * product_count,
+    }),
+    changeover_cost: Price.units(rng.below(4) * 20_000_000),
+    set_up_for: if rng.chance(0.5) { rng.below(product_count) } else { none },
   }
 }

@@ -1,0 +1,54 @@
+import ./plan { Plan }
+import ./samples
+
+type ProductId = Int where 0 <= it < 3
+type WeekId = Int where 0 <= it <= 4
+type Step { product: ProductId, from: WeekId?, to: WeekId, is_kept: Bool }
+
+test "a new run goes where it adds the least cleaning" {
+  var problem = samples.problem(List.filled(3, samples.product([100])), [600])
+  problem.products[0].changeover_to[2] = 5
+  problem.products[2].changeover_to[1] = 5
+  problem.products[0].changeover_to[1] = 29
+
+  var draft = Draft(problem)
+  for product in 0..3 { draft.shift(product, draft.unplanned(), 0, 1) }
+  expect draft.sequence(0) == [0, 2, 1]
+  expect draft.idle(0) == 600 - 3 * 60 - 10
+  expect draft.room_for(0, 0) == 6
+}
+
+// The Plan works out all of these from the runs alone.
+test "the running score matches the checked plan's" (seed: u64, steps: List<Step>) {
+  problem = samples.awkward(seed, 3, 4)
+  var draft = Draft(problem)
+  for step in steps {
+    from = step.from else draft.unplanned()
+    count = draft.movable(step.product, from, step.to)
+    if from == step.to or count == 0 { continue }
+
+    before = draft.runs()
+    draft.shift(step.product, from, step.to, count.ceil_div(2))
+    is_overloaded = draft.overloaded_week() is not none
+    if is_overloaded { expect Plan(problem, draft.runs()) fails :overloaded }
+    if step.is_kept and not is_overloaded {
+      draft.keep()
+    } else {
+      draft.undo()
+      expect draft.runs() == before
+    }
+
+    checked = Plan(problem, draft.runs())
+    var holding_cost = 0.0
+    for id, weeks in checked.stock {
+      held = weeks.sum(now => now.closing - now.original)
+      holding_cost += F64(held) * to_float(problem.products[id].holding_cost)
+    }
+
+    expect draft.score() == Score {
+      lateness: checked.stock.sum(weeks => weeks.sum(now => now.overdue)),
+      changeover_minutes: checked.slots.sum(slot => slot.changeover),
+      holding_cost,  // The sample's prices are in halves, so this is exact.
+    }
+  }
+}
