@@ -120,6 +120,12 @@ pub fn Draft.shift(edit self, product: Size, from: Size, to: Size, count: Int) {
   @state.score.holding_cost += F64(held) * to_float(item.holding_cost)
 }
 
+// Changes the order of a week's runs, which `arrange` may only permute. This may overload a week.
+pub fn Draft.reorder(edit self, week: Size, arrange: fn(edit [Size])) {
+  arrange(edit @state.schedules[week].sequence)
+  @update_cleaning(week)
+}
+
 // Accepts the changes so far.
 pub fn Draft.keep(edit self) {
   @kept.copy_parts(@state, @changed_weeks, @changed_products)

@@ -7,12 +7,15 @@ import ./planner
 import ./problem { Price, Problem }
 import ./report
 
+type Effort = Int where 1 <= it <= 1_000_000_000
+
 // Plans a filling line's runs from products.csv, weeks.csv, demand.csv and changeovers.csv in
 // FOLDER. Prints the run list, the projected stock and any demand that will be late.
 data Options {
   folder: cli.File,
-  changeover_cost: Price,  // what an hour of changeover costs, in the same money as holding_cost
-  set_up_for: Text?,       // the product that the line last ran, if it doesn't start clean
+  changeover_cost: Price,   // what an hour of changeover costs, in the same money as holding_cost
+  set_up_for: Text?,        // the product that the line last ran, if it doesn't start clean
+  effort: Effort = 10_000,  // steps of search for each product and week
 }
 
 Options is cli.Cli {
@@ -54,7 +57,7 @@ fn main() -> u8 {
     }
   }
 
-  text = report.render(planner.solve(parsed))
+  text = report.render(planner.solve(parsed, options.effort))
   io.with_stdout(add => add(text)) catch e {
     return report_error(3, "the output is incomplete: {e}")
   }
