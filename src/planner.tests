@@ -1,4 +1,4 @@
-import ./problem { Product }
+import ./problem { Price, Product, ShelfLife }
 import ./samples
 
 test "runs are put in the order that needs the least cleaning" {
@@ -14,4 +14,32 @@ test "a week ends with the product that the next one starts with" {
   product = Product { ..samples.product([100, 100]), shelf_life: 1 }
   plan = solve(samples.problem([product, product, product], [600, 600]), 200)
   expect plan.slots.map(slot => slot.changeover) == [0, 30, 30, 0, 30, 30]
+}
+
+// Two products that each need a batch in each of four weeks. A changeover costs 30.
+fn changeovers(holding_cost: Price, shelf_life: ShelfLife) -> Int {
+  product = Product { ..samples.product([100, 100, 100, 100]), holding_cost, shelf_life }
+  plan = solve(samples.problem([product, product], [600, 600, 600, 600]), 500)
+  expect plan.stock.all(weeks => weeks.all(now => now.overdue == 0))
+  plan.slots.count(slot => slot.changeover > 0)
+}
+
+test "small runs are merged when holding stock is cheaper than cleaning" {
+  expect changeovers(0.01, 52) == 1
+  expect changeovers(1, 52) == 4
+}
+
+test "runs aren't merged beyond their shelf life" { expect changeovers(0.01, 1) == 4 }
+
+test "a product that keeps is pulled forward to make time for one that doesn't" {
+  keeps = samples.product([0, 200])
+  perishes = Product { ..keeps, shelf_life: 1 }
+  plan = solve(samples.problem([keeps, perishes], [120, 150]), 500)
+  expect plan.slots.map(slot => (slot.run.week, slot.run.product, slot.run.batches))
+    == [(0, 0, 2), (1, 1, 2)]
+}
+
+test "any problem gets a plan that obeys the rules" (seed: u64) {
+  problem = samples.awkward(seed, 4, 6)
+  expect solve(problem, 20).problem == problem
 }
