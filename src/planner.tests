@@ -43,3 +43,26 @@ test "any problem gets a plan that obeys the rules" (seed: u64) {
   problem = samples.awkward(seed, 4, 6)
   expect solve(problem, 20).problem == problem
 }
+
+// Returns a line that has exactly the time to make each product every other week.
+fn crowded_line() -> Problem {
+  products = List.filled_by(6, id => Product {
+    ..samples.product([100, 100, 100, 100, 100, 100]),
+    opening_stock: id % 2 * 100,
+    shelf_life: 3,
+    opening_life: 1,
+  })
+
+  samples.problem(products, [420, 450, 450, 450, 450, 270])
+}
+
+test "a crowded line is on time, even if cleaning and stock are free" {
+  var problem = Problem { ..crowded_line(), changeover_cost: each(0, 60) }
+  holding_cost: Price = each(0, 0.1)
+  for edit product in problem.products { product.holding_cost = holding_cost }
+  expect solve(problem, 300).stock.all(weeks => weeks.all(now => now.overdue == 0))
+}
+
+test "the same problem always gets the same plan" {
+  expect solve(crowded_line(), 20).slots == solve(crowded_line(), 20).slots
+}

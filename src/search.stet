@@ -3,54 +3,118 @@
 import random { Rng }
 import ./draft { Draft, Score }
 import ./moves
-import ./problem { Problem, to_float }
+import ./plan { Run }
+import ./problem { Problem, Product, to_float }
 
-// The temperature falls from the first of these to the second, as shares of a typical changeover.
-const first_temperature = 0.5
-const last_temperature = 0.005
+// The best runs that a search found. A lower rank is better: it has the lateness, and then the
+// cost.
+pub data Found { rank: (Int, F64), runs: List<Run> }
 
-// Returns the cheapest draft that it finds, with no more lateness than the one that it's given.
-pub fn cut_cost(take draft: Draft, edit rng: Rng, steps: Size) -> Draft {
-  minute_cost = to_float(draft.problem.changeover_cost) / 60.0
-  var best = copy draft
-  var temperature = first_temperature * minute_cost * typical_changeover(draft.problem)
-  cooling = (last_temperature / first_temperature).pow(1.0 / F64(steps))
+// How one part of a search judges changes.
+data Stage {
+  minute_price: F64,
+  late_price: F64?,  // For a unit-week. If it's none, no saving is worth any lateness.
+  first_temperature: F64,
+  last_temperature: F64,
+}
 
-  for _ in 0..steps {
-    temperature *= cooling
-    before = draft.score()
-    moves.try_one(edit draft, edit rng)
-    after = draft.score()
-
-    rise = cost(after, minute_cost) - cost(before, minute_cost)
-    is_wanted = after.lateness < before.lateness
-      or (after.lateness == before.lateness and is_tolerated(rise, temperature, edit rng))
-    if not is_wanted or draft.overloaded_week() is not none {
-      draft.undo()
-      continue
-    }
-
-    draft.keep()
-    if rank(after, minute_cost) < rank(best.score(), minute_cost) { best = draft }
+// A search that never accepts more lateness gets stuck on a crowded line. So if it has a
+// `late_weight`, it first explores with lateness as just another cost. At a weight of 1, being a
+// week late with a minute's output costs as much as a minute of cleaning.
+pub fn improve(take draft: Draft, seed: u64, late_weight: F64?, steps: Size) -> Found {
+  var rng = random.new(seed)
+  var best = Found { rank: rank(draft), runs: draft.runs() }
+  for stage in [exploring(draft.problem, late_weight), settling(draft.problem)] {
+    anneal(edit draft, edit best, edit rng, stage, steps.ceil_div(2))
   }
 
   best
 }
 
-fn cost(score: Score, minute_cost: F64) -> F64 {
-  F64(score.changeover_minutes) * minute_cost + score.holding_cost
+fn anneal(edit draft: Draft, edit best: Found, edit rng: Rng, stage: Stage, steps: Size) {
+  var temperature = stage.first_temperature
+  cooling = (stage.last_temperature / stage.first_temperature).pow(1.0 / F64(steps))
+
+  for _ in 0..steps {
+    temperature *= cooling
+    before = draft.score()
+    moves.try_one(edit draft, edit rng)
+    if draft.overloaded_week() is none
+        and stage.accepts(before, draft.score(), temperature, edit rng) {
+      draft.keep()
+      if rank(draft) < best.rank { best = Found { rank: rank(draft), runs: draft.runs() } }
+    } else {
+      draft.undo()
+    }
+  }
 }
 
-// The lower is the better.
-fn rank(score: Score, minute_cost: F64) -> (Int, F64) { (score.lateness, cost(score, minute_cost)) }
+fn Stage.accepts(self, before: Score, after: Score, temperature: F64, edit rng: Rng) -> Bool {
+  var rise = cost(after, @minute_price) - cost(before, @minute_price)
+  if @late_price is some(price) {
+    rise += price * F64(after.lateness - before.lateness)
+  } else if after.lateness != before.lateness {
+    return after.lateness < before.lateness
+  }
 
-fn is_tolerated(rise: F64, temperature: F64, edit rng: Rng) -> Bool {
   rise <= 0.0 or rng.float() < (-rise / temperature).exp()
 }
 
-// Returns the mean minutes of a changeover.
-fn typical_changeover(problem: Problem) -> F64 {
-  count = problem.products.size
-  F64(problem.products.sum(product => product.changeover_to.sum()))
-    / F64(max(count * (count - 1), 1))
+fn rank(draft: Draft) -> (Int, F64) {
+  (draft.score().lateness, cost(draft.score(), minute_cost(draft.problem)))
 }
+
+fn cost(score: Score, minute_price: F64) -> F64 {
+  F64(score.changeover_minutes) * minute_price + score.holding_cost
+}
+
+fn minute_cost(problem: Problem) -> F64 { to_float(problem.changeover_cost) / 60.0 }
+
+// The temperatures here and in `settling` were tuned on lines of thirty products.
+fn exploring(problem: Problem, late_weight: F64?) -> Stage {
+  minute_price = minute_worth(problem)
+  scale = typical_saving(problem, minute_price)
+  speed = mean(problem, units_per_minute)
+  Stage {
+    minute_price,
+    late_price: late_weight.map(weight => weight * minute_price / speed),
+    first_temperature: 0.4 * scale,
+    last_temperature: 0.06 * scale,
+  }
+}
+
+fn settling(problem: Problem) -> Stage {
+  scale = typical_saving(problem, minute_cost(problem))
+  Stage {
+    minute_price: minute_cost(problem),
+    late_price: none,
+    first_temperature: 0.08 * scale,
+    last_temperature: 0.004 * scale,
+  }
+}
+
+// Even where cleaning is free, it takes time that a crowded line needs. So a minute is worth at
+// least what it costs to hold that minute's output for a couple of weeks.
+fn minute_worth(problem: Problem) -> F64 {
+  holding = mean(problem, product => { units_per_minute(product) * to_float(product.holding_cost) })
+  positive_or_one(max(minute_cost(problem), 2.0 * holding))
+}
+
+// Returns about how much one change can save: a changeover, or a week of holding a batch.
+fn typical_saving(problem: Problem, minute_price: F64) -> F64 {
+  others = F64(max(problem.products.size - 1, 1))
+  cleaning = mean(problem, product => F64(product.changeover_to.sum()) / others)
+  holding = mean(problem, product => F64(product.batch_size) * to_float(product.holding_cost))
+  positive_or_one(max(cleaning * minute_price, holding))
+}
+
+// Where nothing costs anything, any scale will do.
+fn positive_or_one(scale: F64) -> F64 {
+  if scale > 0.0 { scale } else { 1.0 }
+}
+
+fn mean(problem: Problem, measure: fn(Product) -> F64) -> F64 {
+  problem.products.sum(measure) / F64(problem.products.size)
+}
+
+fn units_per_minute(product: Product) -> F64 { F64(product.units_per_hour.units) / 100.0 / 60.0 }
