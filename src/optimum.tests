@@ -1,0 +1,47 @@
+// Compares the planner with trying every plan, on problems that are small enough for that.
+import ./plan { Plan, Run }
+import ./planner
+import ./problem { Problem }
+import ./samples
+
+// Returns the lateness, and then sixty times the cost in millionths, which is exact.
+fn rank(plan: Plan) -> (Int, Int) {
+  var lateness = 0
+  var cost = plan.slots.sum(slot => slot.changeover) * plan.problem.changeover_cost.units
+  for id, weeks in plan.stock {
+    lateness += weeks.sum(now => now.overdue)
+    cost += weeks.sum(now => now.closing) * plan.problem.products[id].holding_cost.units * 60
+  }
+
+  (lateness, cost)
+}
+
+// Returns the best rank of any plan that begins with `runs`, and has no more before week `from`.
+fn best_rank(problem: Problem, edit runs: List<Run>, from: Size) -> (Int, Int)? {
+  // More runs can't mend an overloaded week, or stock that expires.
+  plan = Plan(problem, runs) catch _ { return none }
+  var best = rank(plan)
+  for week in from..problem.weeks.size {
+    for product, item in problem.products {
+      if runs.any(run => run.week == week and run.product == product) { continue }
+
+      unmet = plan.stock[product][problem.weeks.size - 1].overdue
+      for batches in 1..=unmet.ceil_div(item.batch_size) {
+        runs.push(Run { week, product, batches })
+        if best_rank(problem, edit runs, week) is some(found) { best = min(best, found) }
+        _ = runs.pop()
+      }
+    }
+  }
+
+  best
+}
+
+// The search isn't sure to find the best plan, so the problems are fixed and not generated.
+test "the plan for a tiny problem is the best there is" {
+  set_time_limit(120s)
+  (products, weeks) = each((2, 4), (3, 3))
+  problem = samples.awkward(u64(each(0..40)), products, weeks)
+  var runs = List<Run>()
+  expect rank(planner.solve(problem, 500)) == best_rank(problem, edit runs, 0)
+}
