@@ -3,21 +3,32 @@
 import random { Rng }
 import ./draft { Draft }
 
-// How many runs one change may push out of the weeks that it overloads.
-const max_evictions = 3
+// How many more changes may follow one that overloads a week, to make it fit.
+const max_repairs = 3
 
 pub fn try_one(edit draft: Draft, edit rng: Rng) {
   week = rng.below(draft.unplanned())
+  change(edit draft, edit rng, week)
+
+  for _ in 0..max_repairs {
+    full = draft.overloaded_week() else return
+
+    // Taking work out isn't the only cure. Another order may fit, and so may an extra run, if
+    // cleaning by way of that product is quicker.
+    if rng.below(8) == 0 {
+      change(edit draft, edit rng, rng.between(max(full - 1, 0), full))
+    } else {
+      evict(edit draft, edit rng, full, week)
+    }
+  }
+}
+
+fn change(edit draft: Draft, edit rng: Rng, week: Size) {
   match rng.below(10) {
     0..=2 => resequence(edit draft, edit rng, week)
     3..=7 => move_run(edit draft, edit rng, week)
     8 => move_neighbors(edit draft, edit rng, week)
     else => catch_up(edit draft, edit rng, week)
-  }
-
-  for _ in 0..max_evictions {
-    full = draft.overloaded_week() else return
-    evict(edit draft, edit rng, full, week)
   }
 }
 

@@ -37,11 +37,20 @@ fn best_rank(problem: Problem, edit runs: List<Run>, from: Size) -> (Int, Int)? 
   best
 }
 
+fn expect_best(seed: Int, products: Size, weeks: Size, effort: Size) {
+  problem = samples.awkward(u64(seed), products, weeks)
+  var runs = List<Run>()
+  expect rank(planner.solve(problem, effort)) == best_rank(problem, edit runs, 0)
+}
+
 // The search isn't sure to find the best plan, so the problems are fixed and not generated.
 test "the plan for a tiny problem is the best there is" {
   set_time_limit(120s)
   (products, weeks) = each((2, 4), (3, 3))
-  problem = samples.awkward(u64(each(0..40)), products, weeks)
-  var runs = List<Run>()
-  expect rank(planner.solve(problem, 500)) == best_rank(problem, edit runs, 0)
+  expect_best(each(0..40), products, weeks, 500)
+}
+
+test "it's the best on problems that evicting runs alone didn't solve" {
+  (seed, products, weeks) = each((274, 3, 3), (342, 2, 4), (359, 2, 4))
+  expect_best(seed, products, weeks, 3000)
 }
