@@ -2,6 +2,7 @@
 import printf
 import unicode { Align }
 import ./late { Late }
+import ./needs
 import ./plan { Plan, Slot }
 import ./problem { Problem }
 
@@ -93,7 +94,29 @@ fn late_demand(plan: Plan) -> Text {
   }
 
   if rows.size == 1 { return "LATE DEMAND\nNone.\n" }
-  "LATE DEMAND\n{columns(rows, 2, 4)}"
+  "LATE DEMAND\n{columns(rows, 2, 4)}{batch_warnings(plan.problem)}"
+}
+
+// Explains the lateness that comes from a batch's size, which would otherwise look like a mistake
+// beside a week with idle time.
+fn batch_warnings(problem: Problem) -> Text {
+  var warnings = ""
+  for product in problem.products {
+    weeks = needs.net(product)
+    batch = "a batch of {printable(product.name)}"
+    if weeks.find_where(need => need.most_batches < need.batches) is some(week) {
+      warnings.add("Warning: {batch} that's needed in {printable(problem.weeks[week].name)} ")
+      warnings.add("can't be made by then, because part of it would expire before it ships.\n")
+    }
+
+    minutes = product.run_minutes(1)
+    if weeks.any(need => need.batches > 0) and problem.weeks.all(week => week.minutes < minutes) {
+      warnings.add("Warning: {batch} takes {minutes.with_noun("minute", "minutes")}, ")
+      warnings.add("and no week has that many.\n")
+    }
+  }
+
+  warnings
 }
 
 fn describe_deliveries(problem: Problem, found: Late) -> Text {

@@ -60,3 +60,17 @@ test "costs are rounded to hundredths, and may be huge" {
   product = Product { ..samples.product([0]), opening_stock: most, holding_cost: 1_000_000_000 }
   expect totals(Plan(samples.problem([product], [0]), [])).contains(" 1,000,000,000,000,000,000.00")
 }
+
+test "a batch that's too large to ship in date gets a warning" {
+  product = Product { ..samples.product([0, 99, 0]), shelf_life: 2 }
+  text = render(Plan(samples.problem([product], [60, 60, 60]), []))
+  expect text.contains("a batch of p0 that's needed in w1 can't be made by then")
+  expect not text.contains("no week has that many")
+}
+
+test "a batch that's too long for any week gets a warning, if it's needed" {
+  products = [samples.product([100, 0]), samples.product([0, 0])]
+  text = render(Plan(samples.problem(products, [59, 0]), []))
+  expect text.contains("a batch of p0 takes 60 minutes, and no week has that many")
+  expect text.count("Warning") == 1
+}
