@@ -102,7 +102,9 @@ fn evict(edit draft: Draft, edit rng: Rng, full: Size, origin: Size) {
   if rng.chance(0.5) {
     relocate(edit draft, product, full, to)
   } else {
-    just_enough = draft.problem.products[product].batches_within(-draft.idle(full) - 1) + 1
+    item = draft.problem.products[product]
+    minutes_to_free = min(-draft.idle(full), item.run_minutes(draft.batches(product, full)))
+    just_enough = item.batches_within(minutes_to_free - 1) + 1
     shift_up_to(edit draft, product, full, to, just_enough)
   }
 }

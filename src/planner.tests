@@ -66,3 +66,11 @@ test "a crowded line is on time, even if cleaning and stock are free" {
 test "the same problem always gets the same plan" {
   expect solve(crowded_line(), 20).slots == solve(crowded_line(), 20).slots
 }
+
+// The slow product's overload, times the fast one's speed, is too large for an Int.
+test "the slowest and the fastest products can share a line" {
+  slow = Product { ..samples.product([1_000_000_000, 0]), units_per_hour: 0.01 }
+  fast = Product { ..samples.product([100, 100]), units_per_hour: 1_000_000_000 }
+  plan = solve(samples.problem([slow, fast], [600, 600]), 500)
+  expect plan.stock[1].all(now => now.overdue == 0)
+}
