@@ -1,0 +1,55 @@
+#!/usr/bin/env python3
+"""Runs the built program on thirty products, and on the largest numbers, and audits its plans."""
+import os
+import random
+import shutil
+import subprocess
+import sys
+
+sys.dont_write_bytecode = True
+from audit import audit
+
+EXAMPLES = os.path.join(os.path.dirname(os.path.abspath(__file__)), "..", "examples")
+
+
+def plan(folder, hourly_cost, *options):
+    command = [os.environ["PROGRAM"], folder, "--changeover-cost", str(hourly_cost), *options]
+    return audit(folder, hourly_cost, subprocess.check_output(command, text=True))
+
+
+def write_table(folder, name, header, rows):
+    os.makedirs(folder, exist_ok=True)
+    with open(f"{folder}/{name}.csv", "w") as file:
+        file.writelines(",".join(map(str, row)) + "\n" for row in [header, *rows])
+
+
+def write_extremes(folder, seed):
+    """Writes a year in which every number is at one end of its range, or else is ordinary."""
+    pick, most = random.Random(seed).choice, 10**9
+    names, weeks = [f"p{i}" for i in range(30)], [f"W{i}" for i in range(52)]
+    columns = "product units_per_hour batch_size shelf_life_weeks holding_cost opening_stock"
+    choices = ["0.01", 900, most], [1, 250, most], [1, 4, most], [0, "0.000001", most], [0, most]
+    write_table(folder, "products", columns.split(), [[n, *map(pick, choices)] for n in names])
+    write_table(folder, "weeks", ["week", "minutes"], [[w, pick([0, 2400, 10080])] for w in weeks])
+    demand = [[name, *(pick([0, 700, most]) for _ in weeks)] for name in names]
+    write_table(folder, "demand", ["product", *weeks], demand)
+    times = [[a, *(0 if a == b else pick([0, 30, 10080]) for b in names)] for a in names]
+    write_table(folder, "changeovers", ["from", *names], times)
+
+
+plan(f"{EXAMPLES}/small", 120)
+
+# The example's peak weeks are overloaded, but there's time for it all. The cheapest plan that much
+# longer searches have found costs about 20,800.
+lateness, cost = plan(f"{EXAMPLES}/drinks", 150)
+assert lateness == 0 and cost < 22_000, (lateness, float(cost))
+
+# With a third less time, there isn't.
+shutil.copytree(f"{EXAMPLES}/drinks", "short")
+write_table("short", "weeks", ["week", "minutes"], [[f"W{i:02}", 1600] for i in range(2, 15)])
+lateness, _ = plan("short", 150, "--effort", "1000")
+assert lateness > 0
+
+for seed, hourly_cost in enumerate([0, 150, 10**9]):
+    write_extremes("extremes", seed)
+    plan("extremes", hourly_cost, "--effort", "200")
