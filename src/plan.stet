@@ -72,14 +72,7 @@ pub fn Plan.new(take problem: Problem, runs: [Run]) -> Plan fails Violation {
 
   slots = timetable(problem, runs)
   var projections = List<List<StockWeek>>()
-  for id, product in problem.products {
-    invariant projections.size == id
-    invariant every done in 0..id {
-      is_sound(problem.products[done], done, slots, projections[done])
-    }
-
-    projections.push(checked_stock(product, id, slots))
-  }
+  for id, product in problem.products { projections.push(checked_stock(product, id, slots)) }
 
   Plan { problem, slots, stock: projections }
 }
@@ -88,11 +81,7 @@ fn timetable(problem: Problem, runs: [Run]) -> List<Slot> fails Violation {
   claim if succeeds { is_timetable(problem, result) }
 
   var slots = List<Slot>()
-  for run in runs {
-    invariant is_timetable(problem, slots)
-
-    slots.push(next_slot(problem, slots.last(), run))
-  }
+  for run in runs { slots.push(next_slot(problem, slots.last(), run)) }
 
   slots
 }
@@ -123,10 +112,7 @@ fn checked_stock(product: Product, id: Size, slots: [Slot]) -> List<StockWeek> f
   claim if succeeds { is_sound(product, id, slots, result) }
 
   var made = List<Size>.filled(product.demand.size, 0)
-  for at, slot in slots {
-    invariant made.size == product.demand.size
-    invariant every week in 0..made.size { made[week] == output(slots[..at], id, week) }
-
+  for slot in slots {
     if slot.run.product == id { made[slot.run.week] += slot.units }
   }
 

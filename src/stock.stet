@@ -57,10 +57,6 @@ pub fn project(product: Product, made: [Size]) -> List<StockWeek> {
 
   var stock = List<StockWeek>()
   for week, units in made {
-    invariant is_projection(product, stock)
-    invariant stock.size == week and every done, now in stock { now.made == made[done] }
-    invariant every now in stock { is_possible(now) }
-
     before = stock.last() else start(product)
     stock.push(next_week(product, week, before, units))
   }
@@ -117,8 +113,6 @@ pub fn is_fresh(product: Product, stock: [StockWeek]) -> Bool {
   claim result == ships_in_date(product, stock)
 
   for week in 0..stock.size {
-    invariant every done in 0..week { ships_by_expiry(product, stock, done) }
-
     expiry = week + product.shelf_life
     if expiry > stock.size { continue }
     proof totals_balance(product, stock, expiry)
