@@ -29,6 +29,10 @@ spec fn is_possible(now: StockWeek) -> Bool {
 
 // Returns the state that the first week starts from.
 fn start(product: Product) -> StockWeek {
+  // The code and `is_projection` both begin here, so neither would notice a slip in it.
+  claim result.closing == product.opening_stock and result.original == product.opening_stock
+  claim result.overdue == 0
+
   stock = product.opening_stock
   StockWeek { opening: stock, made: 0, shipped: 0, closing: stock, original: stock, overdue: 0 }
 }
