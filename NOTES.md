@@ -34,5 +34,7 @@
 - No batch is made that the demand doesn't need. There's no safety stock.
 - Holding is charged on all closing stock, including the last week's and any that has expired.
 - Every product needs a row in demand.csv, and every pair of products a changeover time.
+- weeks.csv may have other columns, which are ignored. products.csv may only have empty ones with no
+  heading, as a spreadsheet saves them.
 - A warning names any opening stock that expires unsold, any batch that can't be made on time because
   part of it would expire, and any batch that takes longer than every week has.

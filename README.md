@@ -43,6 +43,8 @@ their exact names. examples/small is one to copy.
 | `opening_stock` | The units on hand at the start. |
 | `opening_weeks_left` | Optional. The weeks in which the opening stock may still ship. The default is the whole shelf life. |
 
+Any other column in products.csv is refused, so that a misspelled `opening_weeks_left` isn't ignored.
+
 Minutes go up to 10,080, which is a whole week, and other numbers up to a billion.
 
 ## How far it can be trusted

@@ -14,6 +14,8 @@ pub data Sheets { products: Text, weeks: Text, demand: Text, changeovers: Text }
 
 pub data Mistake { sheet: Sheet, message: Text }
 
+const padding = ascii_set(" \t")  // What csv's `trim_cells` removes.
+
 type Name = Text where not it.is_empty(), "can't be blank"
 type WeeksLeft = Int where 0 <= it <= 1_000_000_000
 
@@ -83,17 +85,36 @@ fn records<T: csv.Csv + Owned>(sheet: Sheet, text: Str) -> List<T> fails Mistake
   {
     var reader = csv.named_reader(text, ',')
     while reader.next() {
-      if not is_unused(reader.row) { rows.push(reader.decode<T>(options)) }
+      if is_unused(reader.row) { continue }
+      rows.push(reader.decode<T>(options))
+      if sheet is :products { refuse_unknown_columns(sheet, reader, csv.column_names<T>()) }
     }
   } catch e {
     fail mistake(sheet, match e {
       csv.ParseError(syntax) => "{syntax}"
       csv.RecordError(cell) => "line {cell.line}, column \"{cell.column}\": {cell.message}"
+      Mistake(heading) => heading.message
     })
   }
 
   if rows.is_empty() { fail mistake(sheet, "there are no {sheet.name}") }
   rows
+}
+
+// A wrong heading on an optional column would pass for leaving that column out. A spreadsheet may
+// save columns with no heading, which are let through if they're empty.
+fn refuse_unknown_columns(sheet: Sheet, reader: csv.Reader, known: [Text]) fails Mistake {
+  for at, name in reader.names {
+    heading = name.trim_chars(padding)
+    if heading.is_empty() {
+      if reader.row[at].is_blank() { continue }
+      fail mistake(sheet, "line {reader.line}: column {at + 1} has a value, but no heading")
+    }
+
+    if not known.has(heading) {
+      fail mistake(sheet, "the column \"{heading}\" isn't one of {known.join(", ")}")
+    }
+  }
 }
 
 fn positions(sheet: Sheet, names: [Text]) -> Map<Text, Size> fails Mistake {

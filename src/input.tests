@@ -55,6 +55,29 @@ test "the opening stock may be given a shorter life" {
     == "products.csv: cola: opening_weeks_left is more than shelf_life_weeks"
 }
 
+test "a column of products.csv that wouldn't be read is refused" {
+  name = each("opening_week_left", "Opening_weeks_left", "opening weeks left", "expiry")
+  expect with_products(",{name}\ncola,1,1,8,0,40,3\nlime,1,1,2,0,0,\n")
+    == "products.csv: the column \"{name}\" isn't one of product, units_per_hour, batch_size, "
+      + "shelf_life_weeks, holding_cost, opening_stock, opening_weeks_left"
+}
+
+test "a column of products.csv with no heading has to be empty" {
+  expect with_products(",,\ncola,1,1,8,0,40,,\nlime,1,1,2,0,0, ,\n") == "accepted"
+  expect with_products(",,\ncola,1,1,8,0,40,,\nlime,1,1,2,0,0,,1\n")
+    == "products.csv: line 3: column 8 has a value, but no heading"
+}
+
+test "the headings of products.csv may be padded, and in any order" {
+  products = "\u{feff} opening_weeks_left\t,{heading}\r\n3,cola,1,1,8,0,40\r\n,lime,1,1,2,0,0\r\n"
+  expect parse(Sheets { ..good(), products }, 0).products.map(item => item.opening_life) == [3, 2]
+}
+
+test "a heading that ends in a line break isn't passed over" {
+  rows = ",\"opening_weeks_left\n\"\ncola,1,1,8,0,40,3\nlime,1,1,2,0,0,\n"
+  expect with_products(rows).starts_with("products.csv: the column \"opening_weeks_left\n\" isn't")
+}
+
 test "a product's number that's out of range is refused, with its line and column" {
   (row, column) = each(
     ("cola,0,1,1,0,0", "units_per_hour"),
