@@ -9,7 +9,7 @@ pub data Run { week: Size, product: Size, batches: Size }
 // comes just before `start`.
 pub data Slot { run: Run, units: Size, changeover: Int, start: Int, end: Int }
 
-pub type Violation = empty_run | out_of_order | overloaded | expires
+pub type Violation = empty_run | out_of_order | repeated | overloaded | expires
 
 pub type Plan {
   pub readonly problem: Problem,
@@ -17,6 +17,7 @@ pub type Plan {
   pub readonly stock: List<List<StockWeek>>,  // By product, and then by week.
 }
   claim is_timetable(@problem, @slots)
+  claim has_no_repeats(@slots)
   claim @stock.size == @problem.products.size
   claim every id, product in @problem.products { is_sound(product, id, @slots, @stock[id]) }
 
@@ -55,6 +56,16 @@ spec fn is_cleaned(problem: Problem, after: Size?, slot: Slot) -> Bool {
   product.changeover_to.get(slot.run.product) is some(minutes) and slot.changeover == minutes
 }
 
+// A product has at most one run in a week.
+spec fn has_no_repeats(slots: [Slot]) -> Bool {
+  every later in 0..slots.size {
+    every earlier in 0..later {
+      slots[earlier].run.week != slots[later].run.week
+        or slots[earlier].run.product != slots[later].run.product
+    }
+  }
+}
+
 spec fn output(slots: [Slot], id: Int, week: Int) -> Int {
   slots.sum(slot => if slot.run.product == id and slot.run.week == week { slot.units } else { 0 })
 }
@@ -78,10 +89,16 @@ pub fn Plan.new(take problem: Problem, runs: [Run]) -> Plan fails Violation {
 }
 
 fn timetable(problem: Problem, runs: [Run]) -> List<Slot> fails Violation {
-  claim if succeeds { is_timetable(problem, result) }
+  claim if succeeds { is_timetable(problem, result) and has_no_repeats(result) }
 
   var slots = List<Slot>()
-  for run in runs { slots.push(next_slot(problem, slots.last(), run)) }
+  for run in runs {
+    if slots.any(slot => slot.run.week == run.week and slot.run.product == run.product) {
+      fail Violation.repeated
+    }
+
+    slots.push(next_slot(problem, slots.last(), run))
+  }
 
   slots
 }

@@ -34,6 +34,13 @@ test "empty runs and runs that go back in time are refused" {
   expect Plan(two_products([600, 600]), [run(1, 0), run(0, 1)]) fails :out_of_order
 }
 
+test "a product's second run in a week is refused, even with another run between them" {
+  problem = two_products([600, 600])
+  expect Plan(problem, [run(0, 0), run(0, 0)]) fails :repeated
+  expect Plan(problem, [run(0, 1), run(1, 0), run(1, 1), run(1, 0)]) fails :repeated
+  expect Plan(problem, [run(0, 1), run(0, 0), run(1, 0), run(1, 1)]).slots.size == 4
+}
+
 test "a run is refused if even one unit would expire" {
   product = Product { ..samples.product([0, 0, 100, 0]), shelf_life: 2 }
   problem = samples.problem([product], [60, 60, 60, 60])
