@@ -9,7 +9,7 @@ pub data Run { week: Size, product: Size, batches: Size }
 // comes just before `start`.
 pub data Slot { run: Run, units: Size, changeover: Int, start: Int, end: Int }
 
-pub type Violation = empty_run | out_of_order | repeated | overloaded | expires
+pub type Violation = empty_run | out_of_order | repeated | overloaded | expires | unneeded
 
 pub type Plan {
   pub readonly problem: Problem,
@@ -70,12 +70,13 @@ spec fn output(slots: [Slot], id: Int, week: Int) -> Int {
   slots.sum(slot => if slot.run.product == id and slot.run.week == week { slot.units } else { 0 })
 }
 
-// The stock is the projection of these runs, and none of what they make expires.
+// The stock is the projection of these runs. All their batches are needed, and none expires.
 spec fn is_sound(product: Product, id: Int, slots: [Slot], weeks: [StockWeek]) -> Bool {
   weeks.size == product.demand.size
     and stock.is_projection(product, weeks)
     and (every week, now in weeks { now.made == output(slots, id, week) })
     and stock.ships_in_date(product, weeks)
+    and stock.needs_every_batch(product, weeks)
 }
 
 pub fn Plan.new(take problem: Problem, runs: [Run]) -> Plan fails Violation {
@@ -135,5 +136,6 @@ fn checked_stock(product: Product, id: Size, slots: [Slot]) -> List<StockWeek> f
 
   weeks = stock.project(product, made)
   if not stock.is_fresh(product, weeks) { fail Violation.expires }
+  if stock.has_spare_batch(product, weeks) { fail Violation.unneeded }
   weeks
 }

@@ -53,3 +53,17 @@ test "a run is refused if even one unit would expire" {
   expect Plan(stocked, [run(2, 0)]) fails :expires
   expect Plan(stocked, [run(3, 0)]).stock[0][3].closing == 1
 }
+
+test "a batch that the demand doesn't need is refused, however long it keeps" {
+  product = samples.product([100, 1])
+  problem = samples.problem([product], [600, 600])
+  expect Plan(problem, [run(0, 0, 2)]).stock[0][1].closing == 99
+  expect Plan(problem, [run(0, 0, 3)]) fails :unneeded
+  expect Plan(problem, [run(0, 0, 2), run(1, 0)]) fails :unneeded
+
+  // One unit of opening stock saves a batch, but only if it's in date.
+  stocked = samples.problem([Product { ..product, opening_stock: 1 }], [600, 600])
+  expect Plan(stocked, [run(0, 0, 2)]) fails :unneeded
+  stale = samples.problem([Product { ..product, opening_stock: 500, opening_life: 0 }], [600, 600])
+  expect Plan(stale, [run(0, 0, 2)]).stock[0][1].closing == 599
+}

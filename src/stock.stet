@@ -23,8 +23,9 @@ spec fn follows(product: Product, week: Int, before: StockWeek, now: StockWeek) 
     and now.original == max(before.original - now.shipped, expired)
 }
 
+// Nothing ships that isn't there, or that hasn't been ordered yet.
 spec fn is_possible(now: StockWeek) -> Bool {
-  now.shipped >= 0 and now.overdue >= 0 and 0 <= now.original <= now.closing
+  now.made >= 0 and now.shipped >= 0 and now.overdue >= 0 and 0 <= now.original <= now.closing
 }
 
 // Returns the state that the first week starts from.
@@ -40,7 +41,7 @@ fn start(product: Product) -> StockWeek {
 pub spec fn is_projection(product: Product, stock: [StockWeek]) -> Bool {
   every week in 0..stock.size {
     before = if week == 0 { start(product) } else { stock[week - 1] }
-    follows(product, week, before, stock[week])
+    follows(product, week, before, stock[week]) and is_possible(stock[week])
   }
 }
 
@@ -49,9 +50,6 @@ pub fn project(product: Product, made: [Size]) -> List<StockWeek> {
   require made.size == product.demand.size
   claim is_projection(product, result)
   claim result.size == made.size and every week, now in result { now.made == made[week] }
-
-  // Nothing ships that isn't there, or that hasn't been ordered yet.
-  claim every now in result { is_possible(now) }
 
   // Every unit that was ordered has either shipped or is counted as overdue.
   claim every week in 0..result.size {
@@ -125,4 +123,46 @@ pub fn is_fresh(product: Product, stock: [StockWeek]) -> Bool {
   }
 
   true
+}
+
+// Returns how much of the first weeks' demand the opening stock can meet while it's in date.
+spec fn met_from_opening(product: Product, count: Int) -> Int {
+  min(product.opening_stock, product.demand.first_items(min(count, product.opening_life)).sum())
+}
+
+// With a batch fewer, the runs wouldn't cover the demand that the opening stock can't meet.
+pub spec fn needs_every_batch(product: Product, stock: [StockWeek]) -> Bool {
+  stock.sum(now => now.made) - product.batch_size
+    < product.demand.sum() - met_from_opening(product, product.demand.size)
+}
+
+proof fn demand_balances(product: Product, stock: [StockWeek], count: Int) {
+  require is_projection(product, stock), 1 <= count <= stock.size <= product.demand.size
+  claim product.demand[..count].sum()
+    == stock[..count].sum(now => now.shipped) + stock[count - 1].overdue
+
+  if count > 1 { demand_balances(product, stock, count - 1) }
+}
+
+proof fn opening_stock_goes_first(product: Product, stock: [StockWeek], count: Int) {
+  require is_projection(product, stock), 1 <= count <= stock.size <= product.demand.size
+  claim product.opening_stock - stock[count - 1].original == met_from_opening(product, count)
+  claim if count <= product.opening_life and stock[count - 1].original > 0 {
+    stock[count - 1].overdue == 0
+  }
+
+  if count > 1 { opening_stock_goes_first(product, stock, count - 1) }
+}
+
+// Checks whether the plan ends with a whole batch or more left from its runs. Nothing else limits
+// the stock that's still in date after the last week.
+pub fn has_spare_batch(product: Product, stock: [StockWeek]) -> Bool {
+  proved require is_projection(product, stock), stock.size == product.demand.size
+  claim result == not needs_every_batch(product, stock)
+
+  last = stock.last() else return false
+  proof totals_balance(product, stock, stock.size)
+  proof demand_balances(product, stock, stock.size)
+  proof opening_stock_goes_first(product, stock, stock.size)
+  last.closing - last.original >= product.batch_size
 }
