@@ -19,6 +19,7 @@ pub type Plan {
   claim is_timetable(@problem, @slots)
   claim has_no_repeats(@slots)
   claim @stock.size == @problem.products.size
+  claim every weeks in @stock { weeks.size == @problem.weeks.size }
   claim every id, product in @problem.products { is_sound(product, id, @slots, @stock[id]) }
 
 // The runs are whole batches. They follow each other with time to clean and to fill, and each ends
@@ -37,6 +38,7 @@ spec fn is_whole(problem: Problem, slot: Slot) -> Bool {
   slot.run.batches >= 1
     and slot.units == slot.run.batches * product.batch_size
     and (slot.end - slot.start) * product.units_per_hour.units >= slot.units * 60 * 100
+    and (slot.end - slot.start - 1) * product.units_per_hour.units < slot.units * 60 * 100
     and slot.end <= week.minutes
 }
 
@@ -79,8 +81,15 @@ spec fn is_sound(product: Product, id: Int, slots: [Slot], weeks: [StockWeek]) -
     and stock.needs_every_batch(product, weeks)
 }
 
+spec fn is_made_of(slots: [Slot], runs: [Run]) -> Bool {
+  slots.size == runs.size and every at, slot in slots { slot.run == runs[at] }
+}
+
 pub fn Plan.new(take problem: Problem, runs: [Run]) -> Plan fails Violation {
-  claim if succeeds { result.problem == old problem }
+  require problem.products.all(product => product.demand.size == problem.weeks.size)
+  claim if succeeds {
+    result.problem == old problem and is_made_of(result.slots, runs)
+  }
 
   slots = timetable(problem, runs)
   var projections = List<List<StockWeek>>()
@@ -91,6 +100,7 @@ pub fn Plan.new(take problem: Problem, runs: [Run]) -> Plan fails Violation {
 
 fn timetable(problem: Problem, runs: [Run]) -> List<Slot> fails Violation {
   claim if succeeds { is_timetable(problem, result) and has_no_repeats(result) }
+  claim if succeeds { is_made_of(result, runs) }
 
   var slots = List<Slot>()
   for run in runs {
@@ -138,4 +148,27 @@ fn checked_stock(product: Product, id: Size, slots: [Slot]) -> List<StockWeek> f
   if not stock.is_fresh(product, weeks) { fail Violation.expires }
   if stock.has_spare_batch(product, weeks) { fail Violation.unneeded }
   weeks
+}
+
+spec fn busy_minutes(slots: [Slot], week: Int) -> Int {
+  slots.sum(slot => if slot.run.week == week { slot.changeover + slot.end - slot.start } else { 0 })
+}
+
+// The timetable's rules are about one run at a time. This is the spec's rule, about a whole week.
+pub proof fn every_week_fits(plan: Plan, week: Size) {
+  require week < plan.problem.weeks.size
+  claim busy_minutes(plan.slots, week) <= plan.problem.weeks[week].minutes
+
+  week_fits_so_far(plan.problem, plan.slots, week, plan.slots.size)
+}
+
+proof fn week_fits_so_far(problem: Problem, slots: [Slot], week: Size, count: Int) {
+  require is_timetable(problem, slots), week < problem.weeks.size, 0 <= count <= slots.size
+  claim busy_minutes(slots[..count], week) <= problem.weeks[week].minutes
+  claim if count > 0 and slots[count - 1].run.week <= week {
+    last = slots[count - 1]
+    busy_minutes(slots[..count], week) == if last.run.week == week { last.end } else { 0 }
+  }
+
+  if count > 0 { week_fits_so_far(problem, slots, week, count - 1) }
 }

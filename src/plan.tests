@@ -1,4 +1,4 @@
-import ./problem { Minutes }
+import ./problem { Minutes, Units }
 import ./samples
 
 fn two_products(minutes: [Minutes]) -> Problem {
@@ -66,4 +66,53 @@ test "a batch that the demand doesn't need is refused, however long it keeps" {
   expect Plan(stocked, [run(0, 0, 2)]) fails :unneeded
   stale = samples.problem([Product { ..product, opening_stock: 500, opening_life: 0 }], [600, 600])
   expect Plan(stale, [run(0, 0, 2)]).stock[0][1].closing == 599
+}
+
+// Follows each unit from the week in which it's made, and says which rule about stock is broken.
+fn broken_by(product: Product, batches: [Size]) -> Violation? {
+  var made_in = Deque<Int>(), original: Int = product.opening_stock, waiting = 0
+  for week, count in batches {
+    for _ in 0..count * product.batch_size { made_in.push_back(week) }
+    if week >= product.opening_life { original = 0 }
+    waiting += product.demand[week]
+    while waiting > 0 and original + made_in.size > 0 {
+      if original > 0 { original -= 1 } else { _ = made_in.pop_front() }
+      waiting -= 1
+    }
+
+    if made_in.any(made => week - made + 1 >= product.shelf_life) { return :expires }
+  }
+
+  if made_in.size >= product.batch_size { :unneeded } else { none }
+}
+
+fn verdict(product: Product, batches: [Size]) -> Violation? {
+  var runs = List<Run>()
+  for week, count in batches {
+    if count > 0 { runs.push(run(week, 0, count)) }
+  }
+
+  _ = Plan(samples.problem([product], [600, 600, 600]), runs) catch broken { return broken }
+  none
+}
+
+// The claims would also hold of a check that refused too much.
+test "three weeks' runs are refused just when a model that dates each unit refuses them" {
+  (shelf_life, opening_life) = each((1, 0), (1, 1), (2, 1), (2, 2), (3, 3), (4, 2), (4, 4))
+  opening_stock = each(0, 1, 4)
+  amounts: List<Units> = [0, 1, 3]
+  for orders in 0..27 {
+    product = Product {
+      ..samples.product([amounts[orders % 3], amounts[orders / 3 % 3], amounts[orders / 9]]),
+      batch_size: 2,
+      shelf_life,
+      opening_stock,
+      opening_life,
+    }
+
+    for choice in 0..27 {
+      batches: List<Size> = [choice % 3, choice / 3 % 3, choice / 9]
+      expect verdict(product, batches) == broken_by(product, batches)
+    }
+  }
 }
