@@ -1,7 +1,7 @@
 // Writes a Plan as text, for the planner to read.
 import printf
 import unicode { Align }
-import ./late { Late }
+import ./late { Entry, Late }
 import ./needs
 import ./plan { Plan, Slot }
 import ./problem { Problem }
@@ -83,18 +83,51 @@ fn expired_stock(plan: Plan) -> Text {
 }
 
 fn late_demand(plan: Plan) -> Text {
-  var rows: List<List<Text>> = [["due", "product", "ordered", "late", "ships"]]
-  for due, week in plan.problem.weeks {
-    for id, product in plan.problem.products {
-      ordered = product.demand[due]
-      found = late.find(ordered, due, plan.stock[id]) else continue
-      ships = describe_deliveries(plan.problem, found)
-      rows.push([week.name, product.name, ordered.with_commas(), found.units.with_commas(), ships])
+  claim if has_late_demand(plan) { result.starts_with("LATE DEMAND\n{late_table(plan)}") }
+
+  if late.list(plan).is_empty() { return "LATE DEMAND\nNone.\n" }
+  "LATE DEMAND\n{late_table(plan)}{batch_warnings(plan.problem)}"
+}
+
+spec fn has_late_demand(plan: Plan) -> Bool {
+  any due in 0..plan.problem.weeks.size {
+    any id in 0..plan.problem.products.size { late.missed(plan, id, due) > 0 }
+  }
+}
+
+fn late_table(plan: Plan) -> Text { columns(late_rows(plan), 2, 4) }
+
+spec fn shows_late(plan: Plan, id: Size, due: Size, row: [Text]) -> Bool {
+  product = plan.problem.products.get(id) else return false
+  week = plan.problem.weeks.get(due) else return false
+  row.size == 5
+    and row[0] == week.name
+    and row[1] == product.name
+    and row[3] == decimal_with_commas(late.missed(plan, id, due))
+}
+
+fn late_rows(plan: Plan) -> List<List<Text>> {
+  claim every due in 0..plan.problem.weeks.size {
+    every id in 0..plan.problem.products.size {
+      if late.missed(plan, id, due) > 0 {
+        any row in result { shows_late(plan, id, due, row) }
+      }
     }
   }
 
-  if rows.size == 1 { return "LATE DEMAND\nNone.\n" }
-  "LATE DEMAND\n{columns(rows, 2, 4)}{batch_warnings(plan.problem)}"
+  header: List<List<Text>> = [["due", "product", "ordered", "late", "ships"]]
+  header + late.list(plan).map(entry => late_row(plan, entry))
+}
+
+fn late_row(plan: Plan, entry: Entry) -> List<Text> {
+  product = plan.problem.products[entry.product]
+  [
+    plan.problem.weeks[entry.late.due].name,
+    product.name,
+    product.demand[entry.late.due].with_commas(),
+    entry.late.units.with_commas(),
+    describe_deliveries(plan.problem, entry.late),
+  ]
 }
 
 // Explains the lateness that comes from a batch's size, which would otherwise look like a mistake

@@ -136,7 +136,7 @@ pub spec fn needs_every_batch(product: Product, stock: [StockWeek]) -> Bool {
     < product.demand.sum() - met_from_opening(product, product.demand.size)
 }
 
-proof fn demand_balances(product: Product, stock: [StockWeek], count: Int) {
+pub proof fn demand_balances(product: Product, stock: [StockWeek], count: Int) {
   require is_projection(product, stock), 1 <= count <= stock.size <= product.demand.size
   claim product.demand[..count].sum()
     == stock[..count].sum(now => now.shipped) + stock[count - 1].overdue
