@@ -49,6 +49,11 @@ fn report_error(exit_code: u8, message: Str) -> u8 {
 }
 
 fn main() -> u8 {
+  // Unless it only gave help, it has printed a checked plan for the problem that it read.
+  claim result != 0 or not read_problem called or any read_problem(_) returned given {
+    any report.render(plan) returned text { plan.problem == given and io.printed() == text.bytes }
+  }
+
   options = cli.read<Options>("run-planner") catch e { return cli.report(e) }
   parsed = read_problem(options) catch e {
     return match e {

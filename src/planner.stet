@@ -12,6 +12,8 @@ const searches: List<(u64, F64?)> = [(1, none), (2, 1.0), (3, 2.0), (4, 6.0)]
 
 // Each search takes `effort` steps for each product and week.
 pub fn solve(problem: Problem, effort: Size) -> Plan {
+  claim result.problem == problem
+
   var draft = Draft(problem)
   load.load_weeks(edit draft)
 

@@ -6,7 +6,13 @@ import ./needs
 import ./plan { Plan, Slot }
 import ./problem { Problem }
 
+const late_columns: List<Align> = [:left, :left, :right, :right]
+
 pub fn render(plan: Plan) -> Text {
+  claim if has_late_demand(plan) {
+    result.contains(unicode.format_table(late_rows(plan), late_columns))
+  }
+
   [run_list(plan), projected_stock(plan), late_demand(plan), totals(plan)].join("\n")
 }
 
@@ -83,10 +89,9 @@ fn expired_stock(plan: Plan) -> Text {
 }
 
 fn late_demand(plan: Plan) -> Text {
-  claim if has_late_demand(plan) { result.starts_with("LATE DEMAND\n{late_table(plan)}") }
-
   if late.list(plan).is_empty() { return "LATE DEMAND\nNone.\n" }
-  "LATE DEMAND\n{late_table(plan)}{batch_warnings(plan.problem)}"
+  listing = unicode.format_table(late_rows(plan), late_columns)
+  "LATE DEMAND\n{listing}{batch_warnings(plan.problem)}"
 }
 
 spec fn has_late_demand(plan: Plan) -> Bool {
@@ -94,8 +99,6 @@ spec fn has_late_demand(plan: Plan) -> Bool {
     any id in 0..plan.problem.products.size { late.missed(plan, id, due) > 0 }
   }
 }
-
-fn late_table(plan: Plan) -> Text { columns(late_rows(plan), 2, 4) }
 
 spec fn shows_late(plan: Plan, id: Size, due: Size, row: [Text]) -> Bool {
   product = plan.problem.products.get(id) else return false
