@@ -75,14 +75,21 @@ fn projected_stock(plan: Plan) -> Text {
 
 // Warns of opening stock that goes out of date before anyone orders it.
 fn expired_stock(plan: Plan) -> Text {
+  weeks = plan.problem.weeks
   var warnings = ""
   for id, product in plan.problem.products {
-    if plan.stock[id].get(product.opening_life) is some(now) and now.original > 0 {
-      week = plan.problem.weeks[product.opening_life]
-      warnings.add("Warning: the stock of {printable(product.name)} includes ")
-      warnings.add("{now.original.with_commas()} that can't ship from {printable(week.name)} on, ")
-      warnings.add("because the opening stock has expired.\n")
+    last = plan.stock[id].last() else continue
+    if product.opening_life > weeks.size or last.original == 0 { continue }
+
+    when = if weeks.get(product.opening_life) is some(week) {
+      "from {printable(week.name)} on"
+    } else {
+      "after {printable(weeks[weeks.size - 1].name)}"
     }
+
+    warnings.add("Warning: the stock of {printable(product.name)} includes ")
+    warnings.add("{last.original.with_commas()} that can't ship {when}, ")
+    warnings.add("because the opening stock has expired.\n")
   }
 
   warnings

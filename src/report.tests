@@ -53,6 +53,16 @@ test "opening stock that expires gets a warning" {
   expect text.contains("the stock of p0 includes 60 that can't ship from w1 on")
 }
 
+test "opening stock that expires as the plan ends gets a warning, and any that keeps doesn't" {
+  product = Product { ..samples.product([10, 10]), opening_stock: 70, opening_life: 2 }
+  expect expired_stock(Plan(samples.problem([product], [0, 0]), []))
+    == "Warning: the stock of p0 includes 50 that can't ship after w1, "
+      + "because the opening stock has expired.\n"
+
+  other = each(Product { ..product, opening_life: 3 }, Product { ..product, opening_stock: 20 })
+  expect expired_stock(Plan(samples.problem([other], [0, 0]), [])) == ""
+}
+
 test "costs are rounded to hundredths, and may be huge" {
   expect money(cents(4_999, 1)) == "0.00" and money(cents(5_000, 1)) == "0.01"
 
