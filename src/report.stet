@@ -147,7 +147,9 @@ fn batch_warnings(problem: Problem) -> Text {
   for product in problem.products {
     weeks = needs.net(product)
     batch = "a batch of {printable(product.name)}"
-    if weeks.find_where(need => need.most_batches < need.batches) is some(week) {
+    for week, need in weeks {
+      needed_before = if week == 0 { 0 } else { weeks[week - 1].batches }
+      if need.batches <= max(need.most_batches, needed_before) { continue }
       warnings.add("Warning: {batch} that's needed in {printable(problem.weeks[week].name)} ")
       warnings.add("can't be made by then, because part of it would expire before it ships.\n")
     }

@@ -78,6 +78,16 @@ test "a batch that's too large to ship in date gets a warning" {
   expect not text.contains("no week has that many")
 }
 
+test "each batch that's too large to ship in date gets one warning, for the week that needs it" {
+  product = Product { ..samples.product([60, 0, 0, 60, 0, 80, 10]), shelf_life: 2 }
+  reason = "can't be made by then, because part of it would expire before it ships."
+  expect batch_warnings(samples.problem([product], [60, 60, 60, 60, 60, 60, 60])) == """
+    Warning: a batch of p0 that's needed in w0 {reason}
+    Warning: a batch of p0 that's needed in w3 {reason}
+
+    """
+}
+
 test "a batch that's too long for any week gets a warning, if it's needed" {
   products = [samples.product([100, 0]), samples.product([0, 0])]
   text = render(Plan(samples.problem(products, [59, 0]), []))
