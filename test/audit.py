@@ -19,9 +19,13 @@ def section(report, title):
     return [re.split(" {2,}", line.replace(",", "")) for line in lines]
 
 
-def audit_runs(report, products, weeks, changeovers):
+def opening_life(product):
+    return int(product.get("opening_weeks_left") or product["shelf_life_weeks"])
+
+
+def audit_runs(report, products, weeks, changeovers, set_up_for):
     """Returns the units made for each product and week, and the minutes of changeover."""
-    made, used, cleaning, previous = Counter(), Counter(), 0, None
+    made, used, cleaning, previous = Counter(), Counter(), 0, set_up_for
     runs = section(report, "RUN LIST")[1:]
     order = [list(weeks).index(run[0]) for run in runs]
     assert order == sorted(order)
@@ -33,7 +37,8 @@ def audit_runs(report, products, weeks, changeovers):
         assert start == used[week] + changeover
         assert end == start + math.ceil(units * 60 / Fraction(product["units_per_hour"]))
         assert end <= int(weeks[week]["minutes"])
-        made[name, week] += units
+        assert (name, week) not in made, f"{name} has two runs in {week}"
+        made[name, week] = units
         used[week], previous = end, name
         cleaning += changeover
     return made, cleaning
@@ -43,10 +48,12 @@ def ship(product, weeks, demand, made):
     """Ships dated lots against dated orders. Returns each week's stock, and the late shipments."""
     name, life = product["product"], int(product["shelf_life_weeks"])
     closing = int(product["opening_stock"])
-    lots, orders, stock, late = deque([[closing, life, "opening"]]), deque(), [], {}
+    lots, orders, stock, late = deque(), deque(), [], {}
+    if opening_life(product) > 0:
+        lots.append([closing, opening_life(product), "opening"])
     for at, week in enumerate(weeks):
         lots.append([made[name, week], at + life, "run"])
-        orders.append([int(demand[week]), week])
+        orders.append([demand[week], week])
         opening, shipped = closing, 0
         while lots and orders:
             units = min(lots[0][0], orders[0][0])
@@ -62,7 +69,7 @@ def ship(product, weeks, demand, made):
             assert units == 0 or source == "opening", f"{name} expires after {week}"
         closing = opening + made[name, week] - shipped
         overdue = sum(units for units, _ in orders)
-        stock.append([opening, made[name, week], shipped, closing, int(demand[week]), overdue])
+        stock.append([opening, made[name, week], shipped, closing, demand[week], overdue])
 
     assert sum(lot[0] for lot in lots if lot[2] == "run") < int(product["batch_size"])
     for units, due in orders:
@@ -71,21 +78,22 @@ def ship(product, weeks, demand, made):
     return stock, late
 
 
-def audit(folder, hourly_cost, report):
+def audit(folder, hourly_cost, set_up_for, report):
     """Returns the plan's lateness and its cost."""
     products, weeks, demand, changeovers = (
         read_table(folder, name) for name in ("products", "weeks", "demand", "changeovers")
     )
-    made, cleaning = audit_runs(report, products, weeks, changeovers)
+    made, cleaning = audit_runs(report, products, weeks, changeovers, set_up_for)
     stock_rows, late_rows, holding, lateness = [], [], 0, 0
     for name, product in products.items():
-        stock, late = ship(product, weeks, demand[name], made)
+        ordered = {week: int(demand[name][week] or 0) for week in weeks}
+        stock, late = ship(product, weeks, ordered, made)
         stock_rows += [[name, week, *map(str, row)] for week, row in zip(weeks, stock)]
         holding += Fraction(product["holding_cost"]) * sum(row[3] for row in stock)
         lateness += sum(row[5] for row in stock)
         for due, parts in late.items():
             ships = "; ".join(f"{units} {when}" for when, units in parts.items())
-            late_rows.append([due, name, demand[name][due], str(sum(parts.values())), ships])
+            late_rows.append([due, name, str(ordered[due]), str(sum(parts.values())), ships])
 
     assert section(report, "PROJECTED STOCK")[1:] == stock_rows
     assert sorted(section(report, "LATE DEMAND")[1:]) == sorted(late_rows)

@@ -3,24 +3,12 @@
 import os
 import random
 import shutil
-import subprocess
 import sys
 
 sys.dont_write_bytecode = True
-from audit import audit
+from harness import plan, write_table
 
 EXAMPLES = os.path.join(os.path.dirname(os.path.abspath(__file__)), "..", "examples")
-
-
-def plan(folder, hourly_cost, *options):
-    command = [os.environ["PROGRAM"], folder, "--changeover-cost", str(hourly_cost), *options]
-    return audit(folder, hourly_cost, subprocess.check_output(command, text=True))
-
-
-def write_table(folder, name, header, rows):
-    os.makedirs(folder, exist_ok=True)
-    with open(f"{folder}/{name}.csv", "w") as file:
-        file.writelines(",".join(map(str, row)) + "\n" for row in [header, *rows])
 
 
 def write_extremes(folder, seed):
@@ -47,8 +35,9 @@ assert lateness == 0 and cost < 22_000, (lateness, float(cost))
 # With a third less time, there isn't.
 shutil.copytree(f"{EXAMPLES}/drinks", "short")
 write_table("short", "weeks", ["week", "minutes"], [[f"W{i:02}", 1600] for i in range(2, 15)])
-lateness, _ = plan("short", 150, "--effort", "1000")
-assert lateness > 0
+for set_up_for in None, "milk-whole":
+    lateness, _ = plan("short", 150, "--effort", "1000", set_up_for=set_up_for)
+    assert lateness > 0
 
 for seed, hourly_cost in enumerate([0, 150, 10**9]):
     write_extremes("extremes", seed)

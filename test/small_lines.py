@@ -1,0 +1,46 @@
+#!/usr/bin/env python3
+"""Audits the built program's plans for many small lines, whose odd numbers often meet at a limit."""
+import random
+import sys
+
+sys.dont_write_bytecode = True
+from audit import audit
+from harness import run, write_table
+
+COLUMNS = (
+    "product units_per_hour batch_size shelf_life_weeks holding_cost opening_stock opening_weeks_left"
+)
+
+
+def write_line(folder, rng):
+    """Returns the products' names. Neither they nor the weeks are in alphabetical order."""
+    names = rng.sample(["cola", "lime", "iced tea", "milk"], rng.randint(1, 4))
+    weeks = [f"W{(49 + i) % 52 + 1}" for i in range(rng.randint(1, 6))]
+    products = []
+    for name in names:
+        life = rng.randint(1, len(weeks) + 1)
+        speed, holding = rng.randint(500, 4000) / 100, rng.choice([0, 0.005, 0.5, 2])
+        opening, left = max(rng.randint(-15, 30), 0), rng.choice(["", *range(life + 1)])
+        products.append([name, speed, rng.randint(1, 12), life, holding, opening, left])
+    write_table(folder, "products", COLUMNS.split(), products)
+    minutes = [[week, max(rng.randint(-10, 100), 0) * len(names)] for week in weeks]
+    write_table(folder, "weeks", ["week", "minutes"], minutes)
+
+    rows, columns = rng.sample(names, len(names)), rng.sample(weeks, len(weeks))
+    demand = [[name, *(max(rng.randint(-4, 12), 0) or "" for _ in columns)] for name in rows]
+    write_table(folder, "demand", ["product", *columns], demand)
+    times = [[a, *("" if a == b else rng.randint(0, 60) for b in rows)] for a in names]
+    write_table(folder, "changeovers", ["from", *rows], times)
+    return names
+
+
+for seed in range(500):
+    rng = random.Random(seed)
+    set_up_for = rng.choice([None, *write_line("line", rng)])
+    hourly_cost = rng.choice([0, 25, 100])
+    report = run("line", hourly_cost, "--effort", "50", set_up_for=set_up_for)
+    try:
+        audit("line", hourly_cost, set_up_for, report)
+    except AssertionError:
+        print(f"seed {seed}:\n{report}", file=sys.stderr)
+        raise
