@@ -2,8 +2,11 @@
 import csv
 import math
 import re
-from collections import Counter, deque
+from collections import Counter, deque, namedtuple
 from fractions import Fraction
+from itertools import zip_longest
+
+Run = namedtuple("Run", "week product batches units changeover start end")
 
 
 def read_table(folder, name):
@@ -12,36 +15,59 @@ def read_table(folder, name):
         return {row[reader.fieldnames[0]]: row for row in reader}
 
 
-def section(report, title):
-    """Returns the cells of each row under a title, including the header."""
-    block = next(block for block in report.split("\n\n") if block.startswith(title))
-    lines = [line for line in block.splitlines()[1:] if not line.startswith("Warning:")]
-    return [re.split(" {2,}", line.replace(",", "")) for line in lines]
+def cells(line):
+    return re.split(" {2,}", line)
+
+
+def row(*values):
+    """Returns the cells that a table should show for these values."""
+    return [f"{value:,}" if isinstance(value, int) else value for value in values]
+
+
+def expect_section(block, title, rows, warnings=()):
+    expected = [[title], *rows, *([f"Warning: {warning}"] for warning in warnings)]
+    for printed, wanted in zip_longest(map(cells, block.split("\n")), expected):
+        assert printed == wanted, f"{title} has {printed} in place of {wanted}"
 
 
 def opening_life(product):
     return int(product.get("opening_weeks_left") or product["shelf_life_weeks"])
 
 
-def audit_runs(report, products, weeks, changeovers, set_up_for):
-    """Returns the units made for each product and week, and the minutes of changeover."""
-    made, used, cleaning, previous = Counter(), Counter(), 0, set_up_for
-    runs = section(report, "RUN LIST")[1:]
-    order = [list(weeks).index(run[0]) for run in runs]
-    assert order == sorted(order)
-    for week, name, *numbers in runs:
-        batches, units, changeover, start, end = map(int, numbers)
-        product = products[name]
-        assert batches >= 1 and units == batches * int(product["batch_size"])
-        assert changeover == (0 if previous in (None, name) else int(changeovers[previous][name]))
-        assert start == used[week] + changeover
-        assert end == start + math.ceil(units * 60 / Fraction(product["units_per_hour"]))
-        assert end <= int(weeks[week]["minutes"])
-        assert (name, week) not in made, f"{name} has two runs in {week}"
-        made[name, week] = units
+def filling_minutes(product, units):
+    return math.ceil(units * 60 / Fraction(product["units_per_hour"]))
+
+
+def audit_runs(block, products, weeks, changeovers, set_up_for):
+    """Takes only each run's week, product and batches on trust. Returns the runs."""
+    runs, used, previous = [], Counter(), set_up_for
+    for week, name, count, *_ in map(cells, block.split("\n")[2:]):
+        batches = int(count.replace(",", ""))
+        units = batches * int(products[name]["batch_size"])
+        changeover = 0 if previous in (None, name) else int(changeovers[previous][name])
+        start = used[week] + changeover
+        end = start + filling_minutes(products[name], units)
+        assert batches >= 1 and end <= int(weeks[week]["minutes"])
+        runs.append(Run(week, name, batches, units, changeover, start, end))
         used[week], previous = end, name
-        cleaning += changeover
-    return made, cleaning
+
+    order = [list(weeks).index(run.week) for run in runs]
+    assert order == sorted(order)
+    assert len({(run.week, run.product) for run in runs}) == len(runs), "two runs in a week"
+    rows = [list(Run._fields), *(row(*run) for run in runs)] if runs else [["No runs."]]
+    expect_section(block, "RUN LIST (times are line minutes from the start of the week)", rows)
+    return runs
+
+
+def audit_line_time(block, weeks, runs):
+    rows = ["week runs filling changeover idle available".split()]
+    for name, week in weeks.items():
+        own, available = [run for run in runs if run.week == name], int(week["minutes"])
+        filling = sum(run.end - run.start for run in own)
+        cleaning = sum(run.changeover for run in own)
+        idle = available - (own[-1].end if own else 0)
+        rows.append(row(name, len(own), filling, cleaning, idle, available))
+    expect_section(block, "LINE TIME (minutes)", rows)
 
 
 def ship(product, weeks, demand, made):
@@ -78,28 +104,79 @@ def ship(product, weeks, demand, made):
     return stock, late
 
 
+def stock_warnings(product, weeks, demand):
+    life = opening_life(product)
+    unsold = int(product["opening_stock"]) - sum(demand[week] for week in weeks[:life])
+    if life <= len(weeks) and unsold > 0:
+        when = f"from {weeks[life]} on" if life < len(weeks) else f"after {weeks[-1]}"
+        yield (
+            f"the stock of {product['product']} includes {unsold:,} that can't ship {when}, "
+            "because the opening stock has expired."
+        )
+
+
+def batch_warnings(product, weeks, demand, longest_week):
+    """Makes each batch in the week that first needs it, and sees whether it sells out in date."""
+    size, life = int(product["batch_size"]), int(product["shelf_life_weeks"])
+    opening, uncovered = int(product["opening_stock"]), []
+    for at, week in enumerate(weeks):
+        covered = min(opening, demand[week]) if at < opening_life(product) else 0
+        opening -= covered
+        uncovered.append(demand[week] - covered)
+
+    batch, left = f"a batch of {product['product']}", 0
+    for at, week in enumerate(weeks):
+        is_made, left = uncovered[at] > left, (left - uncovered[at]) % size
+        if is_made and at + life <= len(weeks) and left > sum(uncovered[at + 1 : at + life]):
+            yield (
+                f"{batch} that's needed in {week} can't be made by then, "
+                "because part of it would expire before it ships."
+            )
+
+    minutes = filling_minutes(product, size)
+    if any(uncovered) and minutes > longest_week:
+        yield f"{batch} takes {minutes:,} minute{'s' * (minutes != 1)}, and no week has that many."
+
+
+def audit_totals(block, runs, lateness, hourly_cost, holding):
+    """Returns the total cost."""
+    cleaning = sum(run.changeover for run in runs)
+    exact = Fraction(hourly_cost) * cleaning / 60, holding
+    cents = [math.floor(cost * 100 + Fraction(1, 2)) for cost in exact]
+    money = [f"{amount // 100:,}.{amount % 100:02}" for amount in [*cents, sum(cents)]]
+    counts = ("runs", len(runs)), ("late unit-weeks", lateness), ("changeover minutes", cleaning)
+    costs = zip(["changeover cost", "holding cost", "total cost"], money)
+    expect_section(block, "TOTALS", [row(*total) for total in [*counts, *costs]])
+    return Fraction(sum(cents), 100)
+
+
 def audit(folder, hourly_cost, set_up_for, report):
-    """Returns the plan's lateness and its cost."""
+    """Checks every line of the report. Returns the plan's lateness and its cost."""
     products, weeks, demand, changeovers = (
         read_table(folder, name) for name in ("products", "weeks", "demand", "changeovers")
     )
-    made, cleaning = audit_runs(report, products, weeks, changeovers, set_up_for)
-    stock_rows, late_rows, holding, lateness = [], [], 0, 0
+    run_list, line_time, projected, late_list, totals = report.removesuffix("\n").split("\n\n")
+    runs = audit_runs(run_list, products, weeks, changeovers, set_up_for)
+    audit_line_time(line_time, weeks, runs)
+
+    made = Counter({(run.product, run.week): run.units for run in runs})
+    calendar, longest_week = list(weeks), max(int(week["minutes"]) for week in weeks.values())
+    stock_rows, late_rows, expired, unmakeable, holding, lateness = [], [], [], [], 0, 0
     for name, product in products.items():
         ordered = {week: int(demand[name][week] or 0) for week in weeks}
         stock, late = ship(product, weeks, ordered, made)
-        stock_rows += [[name, week, *map(str, row)] for week, row in zip(weeks, stock)]
-        holding += Fraction(product["holding_cost"]) * sum(row[3] for row in stock)
-        lateness += sum(row[5] for row in stock)
+        stock_rows += [row(name, week, *numbers) for week, numbers in zip(weeks, stock)]
+        holding += Fraction(product["holding_cost"]) * sum(numbers[3] for numbers in stock)
+        lateness += sum(numbers[5] for numbers in stock)
         for due, parts in late.items():
-            ships = "; ".join(f"{units} {when}" for when, units in parts.items())
-            late_rows.append([due, name, str(ordered[due]), str(sum(parts.values())), ships])
+            ships = "; ".join(f"{units:,} {when}" for when, units in parts.items())
+            late_rows.append(row(due, name, ordered[due], sum(parts.values()), ships))
+        expired += stock_warnings(product, calendar, ordered)
+        unmakeable += batch_warnings(product, calendar, ordered, longest_week)
 
-    assert section(report, "PROJECTED STOCK")[1:] == stock_rows
-    assert sorted(section(report, "LATE DEMAND")[1:]) == sorted(late_rows)
-    totals = {label: Fraction(value) for label, value in section(report, "TOTALS")}
-    assert totals["late unit-weeks"] == lateness
-    for label, exact in ("changeover", Fraction(hourly_cost * cleaning, 60)), ("holding", holding):
-        assert abs(totals[f"{label} cost"] - exact) <= Fraction(1, 200)
-    assert totals["total cost"] == totals["changeover cost"] + totals["holding cost"]
-    return lateness, totals["total cost"]
+    header = "product week opening made shipped closing demand overdue".split()
+    expect_section(projected, "PROJECTED STOCK (units)", [header, *stock_rows], expired)
+    late_rows.sort(key=lambda late_row: calendar.index(late_row[0]))
+    header = "due product ordered late ships".split() if late_rows else ["None."]
+    expect_section(late_list, "LATE DEMAND", [header, *late_rows], unmakeable)
+    return lateness, audit_totals(totals, runs, lateness, hourly_cost, holding)

@@ -34,6 +34,38 @@ def write_line(folder, rng):
     return names
 
 
+def damaged_copies(report):
+    """Yields the report with each line left out, each line repeated and each digit changed."""
+    lines = report.splitlines(keepends=True)
+    for at in range(len(lines)):
+        yield "".join(lines[:at] + lines[at + 1 :])
+        yield "".join(lines[: at + 1] + lines[at:])
+    for at, char in enumerate(report):
+        if char.isdigit():
+            yield f"{report[:at]}{(int(char) + 1) % 10}{report[at + 1:]}"
+
+
+def expect_damage_is_noticed(hourly_cost, set_up_for, report):
+    for damaged in damaged_copies(report):
+        try:
+            audit("line", hourly_cost, set_up_for, damaged)
+        except (AssertionError, KeyError, ValueError):  # The last two are for what it can't read.
+            continue
+        sys.exit(f"the audit passed this damaged report:\n{damaged}")
+
+
+# The lines have to bring out each of these, and the first report to show one tests the audit itself.
+unseen = {
+    "No runs.",
+    "None.",
+    "not in this plan",
+    "; ",
+    "can't ship from",
+    "can't ship after",
+    "can't be made by then",
+    "no week has that many",
+}
+
 for seed in range(500):
     rng = random.Random(seed)
     set_up_for = rng.choice([None, *write_line("line", rng)])
@@ -44,3 +76,9 @@ for seed in range(500):
     except AssertionError:
         print(f"seed {seed}:\n{report}", file=sys.stderr)
         raise
+
+    if shown := {phrase for phrase in unseen if phrase in report}:
+        unseen -= shown
+        expect_damage_is_noticed(hourly_cost, set_up_for, report)
+
+assert not unseen, unseen
