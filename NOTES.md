@@ -20,6 +20,8 @@
    product of an earlier week.
 4. Nothing is made so early that it expires before it ships.
 5. No late demand is hidden: each unit ordered either ships in its week or is on the late list.
+6. No batch is made that the demand doesn't need. There's no safety stock.
+7. A product has at most one run in a week.
 
 ## Other rules
 - Demand is due by the end of its week, and what's made in a week can ship in that week.
@@ -27,14 +29,13 @@
   parts. What never ships counts as late to the end of the plan.
 - Since every late unit counts the same, a line that's short of time favors its faster products, and
   may leave a slow product's demand waiting for the whole plan.
-- A run takes whole minutes, rounded up, and stays within one week. A product has at most one run in
-  a week.
+- A run takes whole minutes, rounded up, and stays within one week.
 - A changeover is done in the week of the run that follows it, even if an earlier week had idle time.
 - The line keeps its setup through idle time and closed weeks, and a clean line needs no changeover.
-- No batch is made that the demand doesn't need. There's no safety stock.
 - Holding is charged on all closing stock, including the last week's and any that has expired.
 - Every product needs a row in demand.csv, and every pair of products a changeover time.
 - weeks.csv may have other columns, which are ignored. products.csv may only have empty ones with no
   heading, as a spreadsheet saves them.
-- A warning names any opening stock that expires unsold, any batch that can't be made on time because
-  part of it would expire, and any batch that takes longer than every week has.
+- A warning names any opening stock that expires unsold, up to the end of the last week. Each batch
+  that can't be made on time because part of it would expire gets one too, and so does a product
+  whose batch is needed but takes longer than every week has.

@@ -55,14 +55,37 @@ Minutes go up to 10,080, which is a whole week, and other numbers up to a billio
 - Each unit of demand has either shipped or is counted as overdue, and none waits while there's
   stock for it.
 
+**Proved** of the late list, for any plan (src/late.stet):
+- It has every product and week whose demand doesn't all ship in that week, once each, and nothing
+  else. The late units, and the weeks in which they ship, are right if older orders ship first.
+- The printed report includes a table that was made from a row for each of those, with its week,
+  product and late units (src/report.stet).
+
 **Checked on every run,** before anything is printed. The check is proved to pass only a plan that
 obeys these rules (src/plan.stet). If it failed, the program would stop and print no plan.
 - Runs are whole batches, and the production in the projected stock is just what those runs make.
 - Runs and changeovers fit each week's minutes, including the changeover from an earlier week.
+- A product has at most one run in a week.
 - With the oldest stock shipped first, nothing that's made expires during the plan.
+- No batch is made that the demand doesn't need. With one batch fewer, a product's runs wouldn't
+  cover the demand that its opening stock can't meet in date.
 
-**Only tested:** reading the files, the late list's dates, the costs and the printing, which a separate
-program audits against the input at full size. So is the search: that its plans pass the check, and
-that they're good, by comparing them with every possible plan on tiny problems.
+If the command reads the files and exits with 0, it's proved to have printed the report of a checked
+plan for the problem that it read, and nothing else (src/main.stet).
+
+**Where the proofs stop.** They start from the problem as it was read, and don't say that it matches
+the files. Apart from those rows of the late table, they end at the plan's numbers, and don't cover
+the text. They don't say that the program finishes, or that the check accepts a good plan.
+
+**Only tested:**
+- Reading the files and options, and the rest of the report: the run list, line time, projected stock,
+  the late table's other columns, the warnings, the costs and the layout. A separate program
+  (test/audit.py) takes each printed run's week, product and batches, and works out every line of the
+  report from those and the input. It's run at full size, on extreme numbers and on 500 small lines,
+  which include `opening_weeks_left` and `--set-up-for`. It isn't run on your plans.
+- That the check accepts good plans. Its rules about stock are compared with a model that dates each
+  unit.
+- The search: that its plans pass the check, that it repeats, and that its plans are good, by
+  comparing them with every possible plan on tiny problems.
 
 NOTES.md has the decisions that the specification left open.
