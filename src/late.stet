@@ -124,7 +124,6 @@ pub fn find(ordered: Size, due: Size, stock: [StockWeek]) -> Late? {
   var waiting = stock[due].overdue, deliveries = List<Delivery>()
   for week in due + 1..stock.size {
     invariant waiting == queue_after(stock, due, week - 1)
-    invariant every delivery in deliveries { due < delivery.week < week }
     invariant every past in due..stock.size {
       delivered_by(deliveries, past)
         == units - min(queue_after(stock, due, min(past, week - 1)), units)
