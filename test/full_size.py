@@ -6,7 +6,7 @@ import shutil
 import sys
 
 sys.dont_write_bytecode = True
-from harness import plan, write_table
+from harness import add_unordered_product, plan, read_rows, write_table
 
 EXAMPLES = os.path.join(os.path.dirname(os.path.abspath(__file__)), "..", "examples")
 
@@ -32,7 +32,24 @@ plan(f"{EXAMPLES}/small", 120)
 lateness, cost = plan(f"{EXAMPLES}/drinks", 150)
 assert lateness == 0 and cost < 22_000, (lateness, float(cost))
 
-# With a third less time, there isn't.
+# A product that nobody has ordered doesn't change that, whatever it would cost to hold.
+shutil.copytree(f"{EXAMPLES}/drinks", "unordered")
+add_unordered_product("unordered", "syrup", batch_size=50_000, holding_cost=5, changeover=45)
+lateness, cost = plan("unordered", 150)
+assert lateness == 0 and cost < 22_000, (lateness, float(cost))
+
+# Nor does a planner's 9999 for "never", from milk and oat drinks to sodas, teas and juices.
+shutil.copytree(f"{EXAMPLES}/drinks", "never")
+header, *rows = read_rows("never", "changeovers")
+for row in rows:
+    for at, to in enumerate(header):
+        if row[0].startswith(("milk", "oat")) and to.startswith(("soda", "tea", "juice")):
+            row[at] = 9999
+write_table("never", "changeovers", header, rows)
+lateness, cost = plan("never", 150)
+assert lateness == 0 and cost < 22_000, (lateness, float(cost))
+
+# With a third less time, there isn't enough.
 shutil.copytree(f"{EXAMPLES}/drinks", "short")
 write_table("short", "weeks", ["week", "minutes"], [[f"W{i:02}", 1600] for i in range(2, 15)])
 for set_up_for in None, "milk-whole":

@@ -5,10 +5,26 @@ import subprocess
 from audit import audit
 
 
+def read_rows(folder, name):
+    with open(f"{folder}/{name}.csv") as file:
+        return [line.rstrip("\n").split(",") for line in file]
+
+
 def write_table(folder, name, header, rows):
     os.makedirs(folder, exist_ok=True)
     with open(f"{folder}/{name}.csv", "w") as file:
         file.writelines(",".join(map(str, row)) + "\n" for row in [header, *rows])
+
+
+def add_unordered_product(folder, name, batch_size, holding_cost, changeover):
+    """Adds a product that has no demand and no stock, so no plan makes or holds any."""
+    products, demand, times = (read_rows(folder, t) for t in ("products", "demand", "changeovers"))
+    products.append([name, 1500, batch_size, 26, holding_cost, 0])
+    demand.append([name, *(0 for _ in demand[0][1:])])
+    times = [[*times[0], name], *([*row, changeover] for row in times[1:])]
+    times.append([name, *(changeover for _ in times[1:]), 0])
+    for table, rows in ("products", products), ("demand", demand), ("changeovers", times):
+        write_table(folder, table, rows[0], rows[1:])
 
 
 def run(folder, hourly_cost, *options, set_up_for=None):
