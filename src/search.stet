@@ -6,6 +6,10 @@ import ./moves
 import ./plan { Run }
 import ./problem { Problem, Product, to_float }
 
+// A planner may write a huge time to mean "never", even for most pairs of products. So no
+// changeover counts for more than a shift toward what's typical.
+const shift_minutes = 8 * 60
+
 // The best runs that a search found. A lower rank is better: it has the lateness, and then the
 // cost.
 pub data Found { rank: (Int, F64), runs: List<Run> }
@@ -74,7 +78,7 @@ fn minute_cost(problem: Problem) -> F64 { to_float(problem.changeover_cost) / 60
 fn exploring(problem: Problem, late_weight: F64?) -> Stage {
   minute_price = minute_worth(problem)
   scale = typical_saving(problem, minute_price)
-  speed = mean(problem, units_per_minute)
+  speed = typical(problem, units_per_minute)
   Stage {
     minute_price,
     late_price: late_weight.map(weight => weight * minute_price / speed),
@@ -96,15 +100,19 @@ fn settling(problem: Problem) -> Stage {
 // Even where cleaning is free, it takes time that a crowded line needs. So a minute is worth at
 // least what it costs to hold that minute's output for a couple of weeks.
 fn minute_worth(problem: Problem) -> F64 {
-  holding = mean(problem, product => { units_per_minute(product) * to_float(product.holding_cost) })
+  holding = typical(problem, product => units_per_minute(product) * to_float(product.holding_cost))
   positive_or_one(max(minute_cost(problem), 2.0 * holding))
 }
 
-// Returns about how much one change can save: a changeover, or a week of holding a batch.
+// Returns about how much one change can save: a changeover, or a week of holding a batch. If that's
+// put too high, the search never settles, so a few huge numbers mustn't decide it.
 fn typical_saving(problem: Problem, minute_price: F64) -> F64 {
   others = F64(max(problem.products.size - 1, 1))
-  cleaning = mean(problem, product => F64(product.changeover_to.sum()) / others)
-  holding = mean(problem, product => F64(product.batch_size) * to_float(product.holding_cost))
+  cleaning = typical(problem, product => {
+    F64(product.changeover_to.sum(minutes => min(minutes, shift_minutes))) / others
+  })
+
+  holding = typical(problem, product => F64(product.batch_size) * to_float(product.holding_cost))
   positive_or_one(max(cleaning * minute_price, holding))
 }
 
@@ -113,8 +121,11 @@ fn positive_or_one(scale: F64) -> F64 {
   if scale > 0.0 { scale } else { 1.0 }
 }
 
-fn mean(problem: Problem, measure: fn(Product) -> F64) -> F64 {
-  problem.products.sum(measure) / F64(problem.products.size)
+// Returns the products' mean, where none counts for more than ten times the median.
+fn typical(problem: Problem, measure: fn(Product) -> F64) -> F64 {
+  values = problem.products.map(measure).sorted_by(value => value)
+  limit = 10.0 * values[(values.size - 1) / 2]
+  values.sum(value => min(value, limit)) / F64(values.size)
 }
 
 fn units_per_minute(product: Product) -> F64 { F64(product.units_per_hour.units) / 100.0 / 60.0 }
