@@ -4,13 +4,30 @@
 - **May the tail of a batch be thrown away to ship an order on time?** The spec says that nothing is
   made so early that it expires, and its stock equation has no waste. So the answer here is no: a
   batch waits until all of it can ship in date, even if that makes demand late or leaves it unmet.
+  With a one-week life, batches of 100 and 1 unit in stock, an order for 100 gets 1, on an idle line.
 - **What happens after the last week?** No demand is known there. The plan may end with less than
   one batch of a product left from its runs, if that is still in date in the week after the plan.
+  So a batch that's far too large is still made as the plan ends. With a two-week life and orders of
+  10 a week, a batch of 10,000 is made in the last week, and no warning says that most of it will
+  expire. The alternative is to assume that demand goes on as before, and leave such orders unmet.
 - **How old is the opening stock?** The spec doesn't say. It counts as made in the first week, unless
   the planner says how long it keeps. What expires is never shipped, but stays in closing stock,
-  since the stock equation has no write-off.
+  since the stock equation has no write-off. So it's charged for holding until the plan ends.
 - **Is any customer or product more urgent than another?** None is here. Lateness is counted in units
-  times weeks, and no saving in cost is worth any more of it.
+  times weeks, and no saving in cost is worth any more of it. So on a full line, an order for 10
+  units of a slow product may never be made. The alternative is a priority for each product.
+- **May a changeover be done in an earlier week's idle time?** Here it's done in the week of the run
+  that follows it. So a 100-minute run after 90 minutes of cleaning doesn't fit a 120-minute week,
+  even if the week before was nearly empty, and an order goes unmet with no reason given.
+- **May a product run twice in a week?** Not here (rule 7). That can leave an order unmet on a line
+  with idle time, if the only quick way between other products is through that one, as with water.
+- **Is it enough that lateness is low, and not the least?** On a line that's nearly full, the search
+  can miss a plan that's on time. With the drinks example cut to 2,300 minutes a week (1,380 in W07),
+  it's on time at `--changeover-cost 150`, and 1,410 unit-weeks late at 1000. The alternative is to
+  search for much longer whenever a plan is late, which helps but is no guarantee.
+- **Should more kinds of file be accepted?** These are refused with exit 2: an empty column with no
+  heading in demand.csv or changeovers.csv, a row of commas above the header of products.csv or
+  weeks.csv, and a file that's a link to one outside the folder, such as a shared changeover table.
 
 ## Rules that must always hold
 1. The stock adds up: opening stock plus production minus shipments is closing stock, for every
@@ -30,12 +47,11 @@
 - Since every late unit counts the same, a line that's short of time favors its faster products, and
   may leave a slow product's demand waiting for the whole plan.
 - A run takes whole minutes, rounded up, and stays within one week.
-- A changeover is done in the week of the run that follows it, even if an earlier week had idle time.
 - The line keeps its setup through idle time and closed weeks, and a clean line needs no changeover.
 - Holding is charged on all closing stock, including the last week's and any that has expired.
 - Every product needs a row in demand.csv, and every pair of products a changeover time.
 - weeks.csv may have other columns, which are ignored. products.csv may only have empty ones with no
-  heading, as a spreadsheet saves them.
+  heading, as a spreadsheet saves them. No heading may be repeated, even on a column that's ignored.
 - A warning names any opening stock that expires unsold, up to the end of the last week. Each batch
   that can't be made on time because part of it would expire gets one too, and so does a product
   whose batch is needed but takes longer than every week has.
