@@ -9,8 +9,8 @@ least lateness, and then for the least cost of changeovers plus holding stock.
     tmp/run-planner examples/drinks --changeover-cost 150 --set-up-for milk-whole
 
 It prints the run list, each week's use of the line, the projected stock, any late demand with the
-week that it will ship in, and the totals. It exits with 0 even if demand is late, and with 2 for a
-mistake in the input.
+week that it will ship in, and the totals. It exits with 0 even if demand is late, with 2 for a
+mistake in the input, and with 3 if the report couldn't be written.
 
 | Option | Meaning |
 |-|-|
@@ -18,9 +18,12 @@ mistake in the input.
 | `--set-up-for PRODUCT` | The product that the line last ran. Without it, the line starts clean. |
 | `--effort N` | How long to search. The default, 10000, takes about 4 s on four cores for 30 products and 13 weeks. |
 
-The plan comes from a search, so it's good but may not be the best, and some of its lateness may be
-avoidable. Another effort gives another plan, whose cost may differ by a few percent either way. The
+The plan comes from a search, so it's good but may not be the best. Another effort gives another plan,
+whose cost usually differs by a few percent either way, and on a small line by a tenth or more. The
 same input and options always give the same plan.
+
+On a line that's nearly full, much or all of the lateness may be avoidable. So before you accept a
+late plan, try a higher `--effort` or another `--changeover-cost`.
 
 ## Input
 The folder holds four comma-separated files, each with a header row. Rows and columns are matched by
@@ -53,7 +56,7 @@ Minutes go up to 10,080, which is a whole week, and other numbers up to a billio
   that. Stock is never negative.
 - Nothing ships before its week of demand, and expired opening stock never ships.
 - Each unit of demand has either shipped or is counted as overdue, and none waits while there's
-  stock for it.
+  stock in date for it.
 
 **Proved** of the late list, for any plan (src/late.stet):
 - It has every product and week whose demand doesn't all ship in that week, once each, and nothing
@@ -66,7 +69,8 @@ obeys these rules (src/plan.stet). If it failed, the program would stop and prin
 - Runs are whole batches, and the production in the projected stock is just what those runs make.
 - Runs and changeovers fit each week's minutes, including the changeover from an earlier week.
 - A product has at most one run in a week.
-- With the oldest stock shipped first, nothing that's made expires during the plan.
+- With the oldest stock shipped first, nothing that's made expires during the plan. What's left at
+  the end, which is less than a batch of each product, may expire a week later.
 - No batch is made that the demand doesn't need. With one batch fewer, a product's runs wouldn't
   cover the demand that its opening stock can't meet in date.
 
@@ -75,7 +79,8 @@ plan for the problem that it read, and nothing else (src/main.stet).
 
 **Where the proofs stop.** They start from the problem as it was read, and don't say that it matches
 the files. Apart from those rows of the late table, they end at the plan's numbers, and don't cover
-the text. They don't say that the program finishes, or that the check accepts a good plan.
+the text. They don't say that the program finishes, or that the check accepts a good plan. Nor do they
+say that any demand is met: a plan that made nothing and listed it all as late would pass.
 
 **Only tested:**
 - Reading the files and options, and the rest of the report: the run list, line time, projected stock,
@@ -86,6 +91,7 @@ the text. They don't say that the program finishes, or that the check accepts a 
 - That the check accepts good plans. Its rules about stock are compared with a model that dates each
   unit.
 - The search: that its plans pass the check, that it repeats, and that its plans are good, by
-  comparing them with every possible plan on tiny problems.
+  comparing them with every possible plan on tiny problems. On larger ones, that a huge changeover
+  time or holding cost doesn't spoil a plan that has no use for it.
 
 NOTES.md has the decisions that the specification left open.
