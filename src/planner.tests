@@ -74,3 +74,17 @@ test "the slowest and the fastest products can share a line" {
   plan = solve(samples.problem([slow, fast], [600, 600]), 500)
   expect plan.stock[1].all(now => now.overdue == 0)
 }
+
+test "one unit is made on time, however dear the cleaning for it is" {
+  cola = Product { ..samples.product([100]), units_per_hour: 6000, holding_cost: 0.01 }
+  milk = Product { ..cola, batch_size: 1, demand: [1] }
+  var problem = Problem {
+    ..samples.problem([cola, milk], [122]),
+    changeover_cost: 1_000_000,
+    set_up_for: 0,
+  }
+
+  problem.products[0].changeover_to[1] = 120
+  problem.products[1].changeover_to[0] = 200
+  expect solve(problem, 10_000).slots.map(slot => (slot.units, slot.end)) == [(100, 1), (1, 122)]
+}
