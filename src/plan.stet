@@ -98,6 +98,9 @@ pub fn Plan.new(take problem: Problem, runs: [Run]) -> Plan fails Violation {
   Plan { problem, slots, stock: projections }
 }
 
+// Returns the late unit-weeks.
+pub fn Plan.lateness(self) -> Int { @stock.sum(weeks => weeks.sum(now => now.overdue)) }
+
 fn timetable(problem: Problem, runs: [Run]) -> List<Slot> fails Violation {
   claim if succeeds { is_timetable(problem, result) and has_no_repeats(result) }
   claim if succeeds { is_made_of(result, runs) }

@@ -88,3 +88,12 @@ test "one unit is made on time, however dear the cleaning for it is" {
   problem.products[1].changeover_to[0] = 200
   expect solve(problem, 10_000).slots.map(slot => (slot.units, slot.end)) == [(100, 1), (1, 122)]
 }
+
+// A short search often misses the best plan, as the full one does on a large line.
+test "no price of cleaning gives more lateness than free cleaning" (seed: u64, price: Price) {
+  problem = samples.awkward(seed, 5, 6)
+  effort = each(1, 10)
+  priced = solve(Problem { ..problem, changeover_cost: price }, effort)
+  free = solve(Problem { ..problem, changeover_cost: 0 }, effort)
+  expect priced.lateness() <= free.lateness()
+}

@@ -183,10 +183,9 @@ fn totals(plan: Plan) -> Text {
   }
 
   holding = cents(held, 1)
-  lateness = plan.stock.sum(weeks => weeks.sum(now => now.overdue))
   rows: List<List<Text>> = [
     ["runs", plan.slots.size.with_commas()],
-    ["late unit-weeks", lateness.with_commas()],
+    ["late unit-weeks", plan.lateness().with_commas()],
     ["changeover minutes", minutes.with_commas()],
     ["changeover cost", money(changeover)],
     ["holding cost", money(holding)],
