@@ -21,10 +21,10 @@
   even if the week before was nearly empty, and an order goes unmet with no reason given.
 - **May a product run twice in a week?** Not here (rule 7). That can leave an order unmet on a line
   with idle time, if the only quick way between other products is through that one, as with water.
-- **Is it enough that lateness is low, and not the least?** On a line that's nearly full, the search
-  can miss a plan that's on time. With the drinks example cut to 2,300 minutes a week (1,380 in W07),
-  it's on time at `--changeover-cost 150`, and 1,410 unit-weeks late at 1000. The alternative is to
-  search for much longer whenever a plan is late, which helps but is no guarantee.
+- **May a late line ever take more than three times as long as one search?** Rule 8 needs the whole
+  search at cost 0, which is slower than the priced one if its plan has many more runs. The drinks
+  lines take 2 to 2.5 times as long. But where cleaning is so dear that a product runs only about
+  once, 13 weeks took 3.1 times as long (1.2 s), and 52 weeks 5.8 times (6.5 s). Rule 8 wins here.
 - **Should more kinds of file be accepted?** These are refused with exit 2: an empty column with no
   heading in demand.csv or changeovers.csv, a row of commas above the header of products.csv or
   weeks.csv, and a file that's a link to one outside the folder, such as a shared changeover table.
@@ -39,6 +39,7 @@
 5. No late demand is hidden: each unit ordered either ships in its week or is on the late list.
 6. No batch is made that the demand doesn't need. There's no safety stock.
 7. A product has at most one run in a week.
+8. Putting a price on cleaning never gives me more late unit-weeks than free cleaning does.
 
 ## Other rules
 - Demand is due by the end of its week, and what's made in a week can ship in that week.

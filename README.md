@@ -22,8 +22,10 @@ The plan comes from a search, so it's good but may not be the best. Another effo
 whose cost usually differs by a few percent either way, and on a small line by a tenth or more. The
 same input and options always give the same plan.
 
-On a line that's nearly full, much or all of the lateness may be avoidable. So before you accept a
-late plan, try a higher `--effort` or another `--changeover-cost`.
+At any `--changeover-cost`, the plan has no more late unit-weeks than the same files and other options
+give at cost 0. To make sure of that, a line that comes out late is planned again with free cleaning,
+so it usually takes two to three times as long. That limit may not be the least possible lateness. So
+before you accept a late plan on a line that's nearly full, try a higher `--effort` or another cost.
 
 ## Input
 The folder holds four comma-separated files, each with a header row. Rows and columns are matched by
@@ -74,6 +76,10 @@ obeys these rules (src/plan.stet). If it failed, the program would stop and prin
 - No batch is made that the demand doesn't need. With one batch fewer, a product's runs wouldn't
   cover the demand that its opening stock can't meet in date.
 
+**Proved, with one step checked on every run:** a plan has no more late unit-weeks than the one for
+the same problem and effort at cost 0 (src/planner.stet). The step is that making the cost-0 plan
+cheaper has added no lateness. If it had, the program would stop and print no plan.
+
 If the command reads the files and exits with 0, it's proved to have printed the report of a checked
 plan for the problem that it read, and nothing else (src/main.stet).
 
@@ -92,6 +98,7 @@ say that any demand is met: a plan that made nothing and listed it all as late w
   unit.
 - The search: that its plans pass the check, that it repeats, and that its plans are good, by
   comparing them with every possible plan on tiny problems. On larger ones, that a huge changeover
-  time or holding cost doesn't spoil a plan that has no use for it.
+  time or holding cost doesn't spoil a plan that has no use for it, and that one nearly full line is
+  on time at a fair cost when cleaning is dear.
 
 NOTES.md has the decisions that the specification left open.

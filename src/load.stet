@@ -1,6 +1,7 @@
 // Makes the first plan, a week at a time. Each batch goes in the week that needs it. If that week
 // is full, the batch is pulled forward to the nearest one with time, and failing that, it's late.
 import ./draft { Draft }
+import ./plan { Run }
 
 // Plans all the unplanned batches that there's time for, and moves no others.
 pub fn load_weeks(edit draft: Draft) {
@@ -23,4 +24,16 @@ fn add_batches(edit draft: Draft, product: Size, week: Size, wanted: Int) {
   // A new last run may lengthen the first changeover of a later week, and overload that.
   draft.shift(product, draft.unplanned(), week, count)
   if draft.overloaded_week() is none { draft.keep() } else { draft.undo() }
+}
+
+// Gives an empty draft the runs of an earlier plan, in their order, for a search to go on from.
+pub fn load_runs(edit draft: Draft, runs: [Run]) {
+  for run in runs {
+    draft.shift(run.product, draft.unplanned(), run.week, run.batches)
+
+    // The sort is stable, so it just moves the new run to the end of its week.
+    draft.reorder(run.week, (edit sequence) => sequence.sort_by(product => product == run.product))
+  }
+
+  draft.keep()
 }

@@ -1,4 +1,5 @@
 import ./plan { Plan }
+import ./planner
 import ./problem { Minutes, Product }
 import ./samples
 
@@ -27,4 +28,16 @@ test "the first plan obeys the rules" (seed: u64) {
   var draft = Draft(problem)
   load_weeks(edit draft)
   expect Plan(problem, draft.runs()).slots.size == draft.runs().size
+}
+
+test "a draft can be given an earlier plan's runs" (seed: u64) {
+  problem = samples.awkward(seed, 4, 6)
+  plan = planner.solve(problem, 5)
+  runs = plan.slots.map(slot => slot.run)
+  var draft = Draft(problem)
+  load_runs(edit draft, runs)
+  draft.undo()
+  expect draft.runs() == runs
+  expect draft.score().lateness == plan.lateness()
+  expect draft.score().changeover_minutes == plan.slots.sum(slot => slot.changeover)
 }

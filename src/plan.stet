@@ -99,7 +99,11 @@ pub fn Plan.new(take problem: Problem, runs: [Run]) -> Plan fails Violation {
 }
 
 // Returns the late unit-weeks.
-pub fn Plan.lateness(self) -> Int { @stock.sum(weeks => weeks.sum(now => now.overdue)) }
+pub fn Plan.lateness(self) -> Int {
+  claim result >= 0
+
+  @stock.sum(weeks => weeks.sum(now => now.overdue))
+}
 
 fn timetable(problem: Problem, runs: [Run]) -> List<Slot> fails Violation {
   claim if succeeds { is_timetable(problem, result) and has_no_repeats(result) }

@@ -13,10 +13,46 @@ const searches: List<(u64, F64?)> = [(1, none), (2, 1.0), (3, 2.0), (4, 6.0)]
 // Each search takes `effort` steps for each product and week.
 pub fn solve(problem: Problem, effort: Size) -> Plan {
   claim result.problem == problem
+  claim if from_scratch(with_free_cleaning(problem), effort) returns limit {
+    result.lateness() <= limit.lateness()
+  }
+
+  claim if problem.changeover_cost == 0 { result == from_scratch(problem, effort) }
+
+  priced = from_scratch(problem, effort)
+  if priced.lateness() == 0 or problem.changeover_cost == 0 { return priced }
+
+  // The price may have steered the search away from plans that are less late.
+  free = from_scratch(with_free_cleaning(problem), effort)
+  if priced.lateness() <= free.lateness() { return priced }
+
+  // That plan cleans too often for this price, so a shorter search goes on from it.
+  var draft = Draft(problem)
+  load.load_runs(edit draft, free.slots.map(slot => slot.run))
+  cheaper = improve(problem, draft, effort.ceil_div(4))
+  if cheaper.lateness() > free.lateness() { panic("the search added lateness") }
+  cheaper
+}
+
+pub proof fn price_adds_no_lateness(problem: Problem, effort: Size) {
+  claim if solve(problem, effort) returns priced {
+    if solve(Problem { ..problem, changeover_cost: 0 }, effort) returns free {
+      priced.lateness() <= free.lateness()
+    }
+  }
+}
+
+fn with_free_cleaning(problem: Problem) -> Problem { Problem { ..problem, changeover_cost: 0 } }
+
+fn from_scratch(problem: Problem, effort: Size) -> Plan {
+  claim result.problem == problem
 
   var draft = Draft(problem)
   load.load_weeks(edit draft)
+  improve(problem, draft, effort)
+}
 
+fn improve(problem: Problem, draft: Draft, effort: Size) -> Plan {
   steps = effort * problem.products.size * problem.weeks.size
   found =
     parallel.map(searches, ((seed, weight)) => search.improve(copy draft, seed, weight, steps))

@@ -89,11 +89,16 @@ test "one unit is made on time, however dear the cleaning for it is" {
   expect solve(problem, 10_000).slots.map(slot => (slot.units, slot.end)) == [(100, 1), (1, 122)]
 }
 
-// A short search often misses the best plan, as the full one does on a large line.
-test "no price of cleaning gives more lateness than free cleaning" (seed: u64, price: Price) {
+fn expect_no_later_than_free(seed: u64, price: Price, effort: Size) {
   problem = samples.awkward(seed, 5, 6)
-  effort = each(1, 10)
   priced = solve(Problem { ..problem, changeover_cost: price }, effort)
   free = solve(Problem { ..problem, changeover_cost: 0 }, effort)
   expect priced.lateness() <= free.lateness()
 }
+
+// A short search often misses the best plan, as the full one does on a large line.
+test "no price of cleaning gives more lateness than free cleaning" (seed: u64, price: Price) {
+  expect_no_later_than_free(seed, price, each(1, 10))
+}
+
+test "even the smallest price adds no lateness" { expect_no_later_than_free(65535, 0.000001, 10) }
