@@ -71,7 +71,10 @@ def audit_line_time(block, weeks, runs):
 
 
 def ship(product, weeks, demand, made):
-    """Ships dated lots against dated orders. Returns each week's stock, and the late shipments."""
+    """Ships dated lots against dated orders.
+
+    Returns each week's stock, the late shipments, and the runs' lots that are left at the end.
+    """
     name, life = product["product"], int(product["shelf_life_weeks"])
     closing = int(product["opening_stock"])
     lots, orders, stock, late = deque(), deque(), [], {}
@@ -97,11 +100,12 @@ def ship(product, weeks, demand, made):
         overdue = sum(units for units, _ in orders)
         stock.append([opening, made[name, week], shipped, closing, demand[week], overdue])
 
-    assert sum(lot[0] for lot in lots if lot[2] == "run") < int(product["batch_size"])
+    left = [(units, expiry) for units, expiry, source in lots if units and source == "run"]
+    assert sum(units for units, _ in left) < int(product["batch_size"])
     for units, due in orders:
         if units:
             late.setdefault(due, Counter())["not in this plan"] += units
-    return stock, late
+    return stock, late, left
 
 
 def stock_warnings(product, weeks, demand):
@@ -113,6 +117,19 @@ def stock_warnings(product, weeks, demand):
             f"the stock of {product['product']} includes {unsold:,} that can't ship {when}, "
             "because the opening stock has expired."
         )
+
+
+def leftover_warnings(product, weeks, demand, lots):
+    """Goes on selling each lot that's left at the average demand, until it expires."""
+    average = Fraction(sum(demand.values()), len(weeks))
+    for units, expiry in lots:
+        made_in = weeks[expiry - int(product["shelf_life_weeks"])]
+        unsold = math.ceil(units - average * (expiry - len(weeks)))
+        if unsold > 0:
+            yield (
+                f"the plan ends with {units:,} of {product['product']} made in {made_in}, "
+                f"and at its average demand {unsold:,} would expire."
+            )
 
 
 def batch_warnings(product, weeks, demand, longest_week):
@@ -161,10 +178,11 @@ def audit(folder, hourly_cost, set_up_for, report):
 
     made = Counter({(run.product, run.week): run.units for run in runs})
     calendar, longest_week = list(weeks), max(int(week["minutes"]) for week in weeks.values())
-    stock_rows, late_rows, expired, unmakeable, holding, lateness = [], [], [], [], 0, 0
+    stock_rows, late_rows, holding, lateness = [], [], 0, 0
+    expired, leftovers, unmakeable = [], [], []
     for name, product in products.items():
         ordered = {week: int(demand[name][week] or 0) for week in weeks}
-        stock, late = ship(product, weeks, ordered, made)
+        stock, late, left = ship(product, weeks, ordered, made)
         stock_rows += [row(name, week, *numbers) for week, numbers in zip(weeks, stock)]
         holding += Fraction(product["holding_cost"]) * sum(numbers[3] for numbers in stock)
         lateness += sum(numbers[5] for numbers in stock)
@@ -172,10 +190,11 @@ def audit(folder, hourly_cost, set_up_for, report):
             ships = "; ".join(f"{units:,} {when}" for when, units in parts.items())
             late_rows.append(row(due, name, ordered[due], sum(parts.values()), ships))
         expired += stock_warnings(product, calendar, ordered)
+        leftovers += leftover_warnings(product, calendar, ordered, left)
         unmakeable += batch_warnings(product, calendar, ordered, longest_week)
 
     header = "product week opening made shipped closing demand overdue".split()
-    expect_section(projected, "PROJECTED STOCK (units)", [header, *stock_rows], expired)
+    expect_section(projected, "PROJECTED STOCK (units)", [header, *stock_rows], expired + leftovers)
     late_rows.sort(key=lambda late_row: calendar.index(late_row[0]))
     header = "due product ordered late ships".split() if late_rows else ["None."]
     expect_section(late_list, "LATE DEMAND", [header, *late_rows], unmakeable)

@@ -62,6 +62,7 @@ unseen = {
     "; ",
     "can't ship from",
     "can't ship after",
+    "at its average demand",
     "can't be made by then",
     "no week has that many",
 }
