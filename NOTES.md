@@ -5,11 +5,6 @@
   made so early that it expires, and its stock equation has no waste. So the answer here is no: a
   batch waits until all of it can ship in date, even if that makes demand late or leaves it unmet.
   With a one-week life, batches of 100 and 1 unit in stock, an order for 100 gets 1, on an idle line.
-- **What happens after the last week?** No demand is known there. The plan may end with less than
-  one batch of a product left from its runs, if that is still in date in the week after the plan.
-  So a batch that's far too large is still made as the plan ends. With a two-week life and orders of
-  10 a week, a batch of 10,000 is made in the last week, and no warning says that most of it will
-  expire. The alternative is to assume that demand goes on as before, and leave such orders unmet.
 - **How old is the opening stock?** The spec doesn't say. It counts as made in the first week, unless
   the planner says how long it keeps. What expires is never shipped, but stays in closing stock,
   since the stock equation has no write-off. So it's charged for holding until the plan ends.
@@ -40,6 +35,7 @@
 6. No batch is made that the demand doesn't need. There's no safety stock.
 7. A product has at most one run in a week.
 8. Putting a price on cleaning never gives me more late unit-weeks than free cleaning does.
+9. If the plan leaves stock from its runs that average demand wouldn't sell in date, I'm told how much.
 
 ## Other rules
 - Demand is due by the end of its week, and what's made in a week can ship in that week.
@@ -56,3 +52,6 @@
 - A warning names any opening stock that expires unsold, up to the end of the last week. Each batch
   that can't be made on time because part of it would expire gets one too, and so does a product
   whose batch is needed but takes longer than every week has.
+- The plan may end with less than one batch of a product left from its runs, if that's still in date
+  in the week after the plan. So a batch that's far too large is still made as the plan ends. Rule 9's
+  warnings follow all those about opening stock, in the order of products.csv.

@@ -27,6 +27,11 @@ give at cost 0. To make sure of that, a line that comes out late is planned agai
 so it usually takes two to three times as long. That limit may not be the least possible lateness. So
 before you accept a late plan on a line that's nearly full, try a higher `--effort` or another cost.
 
+The plan may end with part of a batch left over. If average demand wouldn't sell that in date, a warning
+under the projected stock says how much would expire. The expected sales are the product's total demand,
+times the weeks after the plan in which its last run may still ship, divided by the weeks in the plan,
+and rounded down. Opening stock isn't counted.
+
 ## Input
 The folder holds four comma-separated files, each with a header row. Rows and columns are matched by
 their exact names. examples/small is one to copy.

@@ -70,7 +70,7 @@ fn projected_stock(plan: Plan) -> Text {
     }
   }
 
-  "PROJECTED STOCK (units)\n{columns(rows, 2, 8)}{expired_stock(plan)}"
+  "PROJECTED STOCK (units)\n{columns(rows, 2, 8)}{expired_stock(plan)}{expiring_leftovers(plan)}"
 }
 
 // Warns of opening stock that goes out of date before anyone orders it.
@@ -90,6 +90,29 @@ fn expired_stock(plan: Plan) -> Text {
     warnings.add("Warning: the stock of {printable(product.name)} includes ")
     warnings.add("{last.original.with_commas()} that can't ship {when}, ")
     warnings.add("because the opening stock has expired.\n")
+  }
+
+  warnings
+}
+
+// Warns of stock from the runs that average demand wouldn't sell in date, once the plan has ended.
+fn expiring_leftovers(plan: Plan) -> Text {
+  weeks = plan.problem.weeks
+  var warnings = ""
+  for id, product in plan.problem.products {
+    last = plan.stock[id].last() else continue
+    left = last.closing - last.original
+    if left == 0 { continue }
+
+    // Less than a batch is left, so it's all from the last run.
+    made_in = plan.stock[id].find_last_where(now => now.made > 0) else panic("a run made it")
+    weeks_to_sell = made_in + product.shelf_life - weeks.size
+    sales = i128(product.demand.sum()) * weeks_to_sell / weeks.size
+    if sales >= left { continue }
+
+    warnings.add("Warning: the plan ends with {left.with_commas()} of {printable(product.name)} ")
+    warnings.add("made in {printable(weeks[made_in].name)}, ")
+    warnings.add("and at its average demand {(left - Int(sales)).with_commas()} would expire.\n")
   }
 
   warnings
