@@ -139,3 +139,23 @@ test "a damaged table is refused, or gives a problem of the right shape" (
   expect parsed.products.all(product => product.demand.size == parsed.weeks.size)
   expect parsed.products.all(product => product.changeover_to.size == parsed.products.size)
 }
+
+test "a spreadsheet's blank rows and columns are ignored" {
+  products = ",,,,,,,\n{heading},,\ncola,1200.5,100,8,0.02,40,,\nlime,600,50,2,0.1,0,,\n"
+  sheets = each(
+    Sheets { ..good(), products },
+    Sheets { ..good(), weeks: ",,,\nweek,minutes,,\nW1,2400,,\nW2,0,,\n" },
+    Sheets { ..good(), demand: ",,,,\nproduct,W1,,W2,\ncola,10,,20,\nlime,,,40,\n" },
+    Sheets { ..good(), changeovers: ",,,,\nfrom,cola,lime,,\ncola,,90,,\nlime,15,,,\n" },
+  )
+  expect complaint(sheets) == "accepted"
+  expect parse(sheets, 75) == parse(good(), 75)
+}
+
+test "a value with no heading is refused, except in weeks.csv" {
+  expect with_demand("p,W1,W2,\ncola,100,200,\nlime,100,0,300\n")
+    == `demand.csv: the column "" isn't in weeks.csv`
+  expect complaint(Sheets { ..good(), changeovers: ",cola,,lime\ncola,,0,1\nlime,1,," })
+    == `changeovers.csv: the column "" isn't in products.csv`
+  expect complaint(Sheets { ..good(), weeks: "week,minutes,\nW1,2400,\nW2,0,shut\n" }) == "accepted"
+}
