@@ -159,3 +159,39 @@ test "a value with no heading is refused, except in weeks.csv" {
     == `changeovers.csv: the column "" isn't in products.csv`
   expect complaint(Sheets { ..good(), weeks: "week,minutes,\nW1,2400,\nW2,0,shut\n" }) == "accepted"
 }
+
+table Blank | text: Str {
+  empty     | ""
+  space     | " "
+  tab       | "\t"
+  quoted    | `""`
+}
+
+type Place = Int where 0 <= it <= 9
+type Gap = row(at: Place, commas: Place) | column(after: Place)
+
+fn with_gaps(text: Str, gaps: [(Gap, Blank)]) -> Text {
+  var rows = text.lines().map(line => line.split(',').map(cell => copy cell))
+  for (gap, blank) in gaps {
+    match gap {
+      :row(at, commas) =>
+        rows.insert(at % (rows.size + 1), List<Text>.filled(commas + 1, blank.text))
+      :column(after) => for edit row in rows { row.insert(min(after + 1, row.size), blank.text) }
+    }
+  }
+
+  rows.map(row => row.join(",")).join("\r\n")
+}
+
+test "no blank rows or columns change the problem, in any file" (gaps: List<(Gap, Blank)>) {
+  plain = good()
+  sheets = Sheets {
+    products: with_gaps(plain.products, gaps),
+    weeks: with_gaps(plain.weeks, gaps),
+    demand: with_gaps(plain.demand, gaps),
+    changeovers: with_gaps(plain.changeovers.trim_prefix("from"), gaps),
+  }
+
+  expect complaint(sheets) == "accepted"
+  expect parse(sheets, 75) == parse(plain, 75)
+}
