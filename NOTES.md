@@ -20,9 +20,6 @@
   search at cost 0, which is slower than the priced one if its plan has many more runs. The drinks
   lines take 2 to 2.5 times as long. But where cleaning is so dear that a product runs only about
   once, 13 weeks took 3.1 times as long (1.2 s), and 52 weeks 5.8 times (6.5 s). Rule 8 wins here.
-- **Should more kinds of file be accepted?** These are refused with exit 2: an empty column with no
-  heading in demand.csv or changeovers.csv, a row of commas above the header of products.csv or
-  weeks.csv, and a file that's a link to one outside the folder, such as a shared changeover table.
 
 ## Rules that must always hold
 1. The stock adds up: opening stock plus production minus shipments is closing stock, for every
@@ -36,6 +33,7 @@
 7. A product has at most one run in a week.
 8. Putting a price on cleaning never gives me more late unit-weeks than free cleaning does.
 9. If the plan leaves stock from its runs that average demand wouldn't sell in date, I'm told how much.
+10. Blank rows, and columns after the first with neither a heading nor a value, never change the report.
 
 ## Other rules
 - Demand is due by the end of its week, and what's made in a week can ship in that week.
@@ -47,8 +45,10 @@
 - The line keeps its setup through idle time and closed weeks, and a clean line needs no changeover.
 - Holding is charged on all closing stock, including the last week's and any that has expired.
 - Every product needs a row in demand.csv, and every pair of products a changeover time.
-- weeks.csv may have other columns, which are ignored. products.csv may only have empty ones with no
-  heading, as a spreadsheet saves them. No heading may be repeated, even on a column that's ignored.
+- weeks.csv may have other columns, which are ignored even if their heading is blank. The other files
+  refuse a value with no heading. No heading may be repeated, even on a column that's ignored.
+- Apart from blank rows, all the rows under a header need the same number of cells, since a stray
+  comma, as in 1,200, would shift one's values. The header may differ from them only by blank columns.
 - A warning names any opening stock that expires unsold, up to the end of the last week. Each batch
   that can't be made on time because part of it would expire gets one too, and so does a product
   whose batch is needed but takes longer than every week has.

@@ -34,7 +34,8 @@ and rounded down. Opening stock isn't counted.
 
 ## Input
 The folder holds four comma-separated files, each with a header row. Rows and columns are matched by
-their exact names. examples/small is one to copy.
+their exact names. examples/small is one to copy. Blank rows are ignored, even as commas above the
+header, and so is any column after the first that has neither a heading nor a value.
 
 | File | Holds |
 |-|-|

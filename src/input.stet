@@ -34,8 +34,11 @@ data WeekRow { week: Name, minutes: Minutes }
 ProductRow is csv.Csv
 WeekRow is csv.Csv
 
-// A row of a table that has products down its side, with its cells in the order asked for.
-data GridRow { line: Size, cells: List<Text> }
+data Row { line: Size, cells: List<Text> }
+
+// A file without its blank rows and columns. The header is the first of `rows`, and `columns` has
+// each column's position in the file.
+data Table { rows: List<Row>, columns: List<Size> }
 
 // The line starts clean in the Problem that this returns.
 pub fn parse(sheets: Sheets, changeover_cost: Price) -> Problem fails Mistake {
@@ -76,18 +79,59 @@ pub fn parse(sheets: Sheets, changeover_cost: Price) -> Problem fails Mistake {
 
 fn mistake(sheet: Sheet, take message: Text) -> Mistake { Mistake { sheet, message } }
 
-// Spreadsheets save their unused rows as commas.
-fn is_unused(row: [Text]) -> Bool { row.all(cell => cell.is_blank()) }
+// Spreadsheets save their unused rows and columns as commas.
+fn read_table(sheet: Sheet, text: Str) -> Table fails Mistake {
+  var reader = csv.reader(text, ','), rows = List<Row>()
+  while reader.next() catch e { fail mistake(sheet, "{e}") } {
+    if reader.row.all(cell => cell.is_blank()) { continue }
+    rows.push(Row { line: reader.line, cells: reader.row })
+  }
+
+  columns = columns_to_keep(rows)
+  for edit row in rows { row.cells = columns.filter_map(at => row.cells.get(at)) }
+  Table { rows, columns }
+}
+
+// Returns the first column, and each other one that has a heading or a value.
+fn columns_to_keep(rows: [Row]) -> List<Size> {
+  widths = rows.map(row => row.cells.size)
+  widest = widths.max() else return []
+  columns = List<Size>.filled_by(widest, at => at)
+
+  // If the rows under the header differ in length, a stray comma may have shifted one's values, as
+  // in 1,200. Dropping its last blank would hide that from the check of its length.
+  if widths[1..].any(width => width != widths[1]) { return columns }
+
+  columns.filter(at => {
+    at == 0 or rows.any(row => row.cells.get(at) is some(cell) and not cell.is_blank())
+  })
+}
+
+// csv only decodes records from text. Each row stays on its line, for the sake of messages.
+fn Table.to_csv(self) -> Text {
+  var text = "", line = 1
+  for row in @rows {
+    start = text.size
+    text.add("\n".repeat(row.line - line))
+    csv.add_exact_row(edit text, row.cells, ',')
+    line += text[start..].count("\n")
+  }
+
+  text
+}
 
 fn records<T: csv.Csv + Owned>(sheet: Sheet, text: Str) -> List<T> fails Mistake {
   options = csv.RecordOptions { trim_cells: true, allow_missing: ["opening_weeks_left"] }
+  used = read_table(sheet, text)
+  used_text = used.to_csv()
   var rows = List<T>()
   {
-    var reader = csv.named_reader(text, ',')
+    var reader = csv.named_reader(used_text, ',')
     while reader.next() {
-      if is_unused(reader.row) { continue }
       rows.push(reader.decode<T>(options))
-      if sheet is :products { refuse_unknown_columns(sheet, reader, csv.column_names<T>()) }
+      if sheet is :products {
+        refuse_unknown_columns(sheet, reader, used.columns, csv.column_names<T>())
+      }
     }
   } catch e {
     fail mistake(sheet, match e {
@@ -101,14 +145,18 @@ fn records<T: csv.Csv + Owned>(sheet: Sheet, text: Str) -> List<T> fails Mistake
   rows
 }
 
-// A wrong heading on an optional column would pass for leaving that column out. A spreadsheet may
-// save columns with no heading, which are let through if they're empty.
-fn refuse_unknown_columns(sheet: Sheet, reader: csv.Reader, known: [Text]) fails Mistake {
+// A wrong heading on an optional column would pass for leaving that column out. A column with no
+// heading is let through where it's empty.
+fn refuse_unknown_columns(sheet: Sheet, reader: csv.Reader, columns: [Size], known: [Text])
+    fails Mistake {
   for at, name in reader.names {
     heading = name.trim_chars(padding)
     if heading.is_empty() {
       if reader.row[at].is_blank() { continue }
-      fail mistake(sheet, "line {reader.line}: column {at + 1} has a value, but no heading")
+      fail mistake(
+        sheet,
+        "line {reader.line}: column {columns[at] + 1} has a value, but no heading",
+      )
     }
 
     if not known.has(heading) {
@@ -129,14 +177,16 @@ fn positions(sheet: Sheet, names: [Text]) -> Map<Text, Size> fails Mistake {
 
 // Reads a table that has exactly one row for each product and one column for each of `columns`,
 // in any order. Those names are listed in `source`. The heading of the first column is ignored.
+// Each row that's returned has its cells in the order of `columns`.
 fn grid(
   sheet: Sheet,
   text: Str,
   products: Map<Text, Size>,
   columns: Map<Text, Size>,
   source: Sheet,
-) -> List<GridRow> fails Mistake {
-  lines = read_lines(sheet, text)
+) -> List<Row> fails Mistake {
+  lines = read_table(sheet, text).rows
+    .map(row => Row { line: row.line, cells: row.cells.map(cell => copy cell.trim()) })
   header = lines.first() else fail mistake(sheet, "the file is empty")
   body = lines[1..]
   if body.first_where(row => row.cells.size != header.cells.size) is some(row) {
@@ -145,20 +195,10 @@ fn grid(
 
   column_at = locate(sheet, "column", header.cells[1..], columns, source)
   row_at = locate(sheet, "row", body.map(row => row.cells[0]), products, :products)
-  row_at.map(at => GridRow {
+  row_at.map(at => Row {
     line: body[at].line,
     cells: column_at.map(column => body[at].cells[column + 1]),
   })
-}
-
-fn read_lines(sheet: Sheet, text: Str) -> List<GridRow> fails Mistake {
-  var reader = csv.reader(text, ','), lines = List<GridRow>()
-  while reader.next() catch e { fail mistake(sheet, "{e}") } {
-    if is_unused(reader.row) { continue }
-    lines.push(GridRow { line: reader.line, cells: reader.row.map(cell => copy cell.trim()) })
-  }
-
-  lines
 }
 
 // Returns where each of the expected names is among the headings, which can't have any others.
@@ -180,7 +220,7 @@ fn locate(
 }
 
 // A blank cell means that there's no demand.
-fn parse_demand(row: GridRow, weeks: [WeekRow]) -> List<Units> fails Mistake {
+fn parse_demand(row: Row, weeks: [WeekRow]) -> List<Units> fails Mistake {
   var demand = List<Units>()
   for week, cell in row.cells {
     number = if cell.is_empty() { 0 } else { cell.to_int() }
@@ -195,8 +235,7 @@ fn parse_demand(row: GridRow, weeks: [WeekRow]) -> List<Units> fails Mistake {
 }
 
 // Only the cell from a product to itself may be blank, since a forgotten time isn't a free one.
-fn parse_changeovers(row: GridRow, from: Size, products: [ProductRow]) -> List<Minutes>
-    fails Mistake {
+fn parse_changeovers(row: Row, from: Size, products: [ProductRow]) -> List<Minutes> fails Mistake {
   var times = List<Minutes>()
   for to, cell in row.cells {
     column = products[to].product
@@ -216,6 +255,6 @@ fn parse_changeovers(row: GridRow, from: Size, products: [ProductRow]) -> List<M
   times
 }
 
-fn bad_cell(sheet: Sheet, row: GridRow, column: Str, expected: Str) -> Mistake {
+fn bad_cell(sheet: Sheet, row: Row, column: Str, expected: Str) -> Mistake {
   mistake(sheet, "line {row.line}, column \"{column}\": expected {expected}")
 }

@@ -16,6 +16,8 @@ fn complaint(sheets: Sheets) -> Text {
 
 fn with_products(rows: Str) -> Text { complaint(Sheets { ..good(), products: "{heading}{rows}" }) }
 
+fn with_weeks(weeks: Str) -> Text { complaint(Sheets { ..good(), weeks }) }
+
 fn with_demand(demand: Str) -> Text { complaint(Sheets { ..good(), demand }) }
 
 test "the four tables make a problem" {
@@ -157,7 +159,7 @@ test "a value with no heading is refused, except in weeks.csv" {
     == `demand.csv: the column "" isn't in weeks.csv`
   expect complaint(Sheets { ..good(), changeovers: ",cola,,lime\ncola,,0,1\nlime,1,," })
     == `changeovers.csv: the column "" isn't in products.csv`
-  expect complaint(Sheets { ..good(), weeks: "week,minutes,\nW1,2400,\nW2,0,shut\n" }) == "accepted"
+  expect with_weeks("week,minutes,\nW1,2400,\nW2,0,shut\n") == "accepted"
 }
 
 table Blank | text: Str {
@@ -194,4 +196,32 @@ test "no blank rows or columns change the problem, in any file" (gaps: List<(Gap
 
   expect complaint(sheets) == "accepted"
   expect parse(sheets, 75) == parse(plain, 75)
+}
+
+test "a blank last column may be in just the header, or just the rows" {
+  expect with_demand(each("p,W1,W2,\ncola,1,1\nlime,1,1", "p,W1,W2\ncola,1,1,\nlime,1,1,"))
+    == "accepted"
+  expect with_weeks(each("week,minutes,\nW1,1\nW2,1", "week,minutes\nW1,1,\nW2,1,")) == "accepted"
+}
+
+test "a comma in a number doesn't pass for a blank column" {
+  expect with_demand("p,W1,W2\ncola,1,200,\nlime,1,1")
+    == "demand.csv: line 2: expected 3 cells, as in the header"
+  expect with_weeks("week,minutes\nW1,2,400\nW2,2,400")
+    == "weeks.csv: a row has a different number of cells than the header, on line 2"
+}
+
+test "a column that has a heading, or is the first, counts even if it's empty" {
+  expect with_demand("p,W1,W2,\ncola,1,,\nlime,1,,") == "accepted"
+  expect with_demand("p,W1,W2,W3\ncola,1,1,\nlime,1,1,")
+    == `demand.csv: the column "W3" isn't in weeks.csv`
+  expect with_demand(",p,W1,W2\n,cola,1,1\n,lime,1,1")
+    == `demand.csv: the column "p" isn't in weeks.csv`
+}
+
+test "a mistake's line is counted in the file as it was written" {
+  expect with_weeks("\u{feff},,\r\n\r\nweek,minutes,note\r\nW1,1,\"a\r\nb\"\r\n,,\r\nW2,x,\r\n")
+    == `weeks.csv: line 7, column "minutes": must be a whole number`
+  expect with_weeks(",,,\nweek,minutes,note,note\nW1,1,,\nW2,1,,")
+    == "weeks.csv: two columns have the same name, on line 2"
 }
