@@ -1,21 +1,6 @@
 # Notes
 
 ## Open questions for the owner
-- **May the tail of a batch be thrown away to ship an order on time?** The spec says that nothing is
-  made so early that it expires, and its stock equation has no waste. So the answer here is no: a
-  batch waits until all of it can ship in date, even if that makes demand late or leaves it unmet.
-  With a one-week life, batches of 100 and 1 unit in stock, an order for 100 gets 1, on an idle line.
-- **How old is the opening stock?** The spec doesn't say. It counts as made in the first week, unless
-  the planner says how long it keeps. What expires is never shipped, but stays in closing stock,
-  since the stock equation has no write-off. So it's charged for holding until the plan ends.
-- **Is any customer or product more urgent than another?** None is here. Lateness is counted in units
-  times weeks, and no saving in cost is worth any more of it. So on a full line, an order for 10
-  units of a slow product may never be made. The alternative is a priority for each product.
-- **May a changeover be done in an earlier week's idle time?** Here it's done in the week of the run
-  that follows it. So a 100-minute run after 90 minutes of cleaning doesn't fit a 120-minute week,
-  even if the week before was nearly empty, and an order goes unmet with no reason given.
-- **May a product run twice in a week?** Not here (rule 7). That can leave an order unmet on a line
-  with idle time, if the only quick way between other products is through that one, as with water.
 - **May a late line ever take more than three times as long as one search?** Rule 8 needs the whole
   search at cost 0, which is slower than the priced one if its plan has many more runs. The drinks
   lines take 2 to 2.5 times as long. But where cleaning is so dear that a product runs only about
@@ -36,11 +21,20 @@
 10. Blank rows, and columns after the first with neither a heading nor a value, never change the report.
 
 ## Other rules
+The owner has decided these:
+- No part of a batch is thrown away, and the oldest stock ships first, even if that leaves an order unmet.
+- Opening stock is fresh unless the planner says otherwise, and stays in closing stock once it has
+  expired. It never ships after that.
+- Every late unit counts the same. So a line that's short of time favors its faster products, and may
+  leave a slow product's demand waiting for the whole plan.
+- A changeover is done in its run's week, and a product runs at most once a week. Either can leave an
+  order unmet on a line with idle time.
+- Links out of the folder, repeated headings and unknown columns of products.csv are refused.
+
+These fill in the rest:
 - Demand is due by the end of its week, and what's made in a week can ship in that week.
 - Late demand is never canceled. It ships as soon as there's stock, oldest first, and may ship in
   parts. What never ships counts as late to the end of the plan.
-- Since every late unit counts the same, a line that's short of time favors its faster products, and
-  may leave a slow product's demand waiting for the whole plan.
 - A run takes whole minutes, rounded up, and stays within one week.
 - The line keeps its setup through idle time and closed weeks, and a clean line needs no changeover.
 - Holding is charged on all closing stock, including the last week's and any that has expired.
