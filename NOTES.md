@@ -1,24 +1,26 @@
 # Notes
 
 ## Open questions for the owner
-- **May a late line ever take more than three times as long as one search?** Rule 8 needs the whole
-  search at cost 0, which is slower than the priced one if its plan has many more runs. The drinks
-  lines take 2 to 2.5 times as long. But where cleaning is so dear that a product runs only about
-  once, 13 weeks took 3.1 times as long (1.2 s), and 52 weeks 5.8 times (6.5 s). Rule 8 wins here.
+- **Should a firm.csv with no header at all count as having no rows?** It's refused as empty, as
+  demand.csv is. A save that went wrong would otherwise drop every firm run, and leave the frozen
+  weeks idle. A file with just the header is accepted.
 
 ## Rules that must always hold
 1. The stock adds up: opening stock plus production minus shipments is closing stock, for every
    product and week, and I never ship what I don't have or what nobody has ordered yet.
 2. Every run is a whole number of batches.
 3. Each week's runs and changeovers fit in its minutes, including the changeover from the last
-   product of an earlier week.
-4. Nothing is made so early that it expires before it ships.
+   product of an earlier week. That goes for firm runs too.
+4. Nothing that's made expires during the plan, whether its run is firm or not.
 5. No late demand is hidden: each unit ordered either ships in its week or is on the late list.
-6. No batch is made that the demand doesn't need. There's no safety stock.
+6. The program adds no batch that the demand doesn't need: with one batch fewer in that run, there
+   would be more late unit-weeks. There's no safety stock, but my firm runs may exceed demand.
 7. A product has at most one run in a week.
 8. Putting a price on cleaning never gives me more late unit-weeks than free cleaning does.
 9. If the plan leaves stock from its runs that average demand wouldn't sell in date, I'm told how much.
 10. Blank rows, and columns after the first with neither a heading nor a value, never change the report.
+11. Every row of firm.csv is kept exactly, and 0 forbids a run.
+12. A frozen week has just my firm runs, in the order of their rows.
 
 ## Other rules
 The owner has decided these:
@@ -30,6 +32,12 @@ The owner has decided these:
 - A changeover is done in its run's week, and a product runs at most once a week. Either can leave an
   order unmet on a line with idle time.
 - Links out of the folder, repeated headings and unknown columns of products.csv are refused.
+- A late line may take over three times as long as one search, where rule 8 needs it.
+- An early order gets its batch even if a later firm run covers the total. But no batch is added that
+  would leave a firm run to expire, even if the order is then late. That gets no warning.
+- A frozen week gets no other run, even if that leaves orders late beside idle time.
+- Firm runs are refused if, with nothing else made, they don't fit in row order or would partly expire.
+  All others get a plan.
 
 These fill in the rest:
 - Demand is due by the end of its week, and what's made in a week can ship in that week.
@@ -46,6 +54,10 @@ These fill in the rest:
 - A warning names any opening stock that expires unsold, up to the end of the last week. Each batch
   that can't be made on time because part of it would expire gets one too, and so does a product
   whose batch is needed but takes longer than every week has.
-- The plan may end with less than one batch of a product left from its runs, if that's still in date
-  in the week after the plan. So a batch that's far too large is still made as the plan ends. Rule 9's
-  warnings follow all those about opening stock, in the order of products.csv.
+- The plan may end with less than one batch of a product left from its runs, or more if it has firm
+  runs, if that's still in date in the week after the plan. So a batch that's far too large is still
+  made as the plan ends. Rule 9's warnings follow all those about opening stock, in the order of
+  products.csv, with one for each run that has such leftovers, oldest first.
+- A firm row of 0 isn't a run, so it takes no changeover and isn't in the run list.
+- If firm runs both don't fit and would expire, the refusal is for the week that doesn't fit. Of
+  several that would expire, it names the earliest of the first such product in products.csv.
