@@ -9,7 +9,15 @@ pub data Run { week: Size, product: Size, batches: Size }
 // comes just before `start`.
 pub data Slot { run: Run, units: Size, changeover: Int, start: Int, end: Int }
 
-pub type Violation = empty_run | out_of_order | repeated | overloaded | expires | unneeded
+pub type Violation =
+  | empty_run
+  | out_of_order
+  | repeated
+  | overloaded
+  | expires
+  | unneeded
+  | firm_changed
+  | frozen_changed
 
 pub type Plan {
   pub readonly problem: Problem,
@@ -21,6 +29,9 @@ pub type Plan {
   claim @stock.size == @problem.products.size
   claim every weeks in @stock { weeks.size == @problem.weeks.size }
   claim every id, product in @problem.products { is_sound(product, id, @slots, @stock[id]) }
+  claim every id, weeks in @stock { adds_only_needed(@problem, id, weeks) }
+  claim keeps_firm_rows(@problem, @slots)
+  claim keeps_frozen_weeks(@problem, @slots)
 
 // The runs are whole batches. They follow each other with time to clean and to fill, and each ends
 // within its week.
@@ -72,13 +83,37 @@ spec fn output(slots: [Slot], id: Int, week: Int) -> Int {
   slots.sum(slot => if slot.run.product == id and slot.run.week == week { slot.units } else { 0 })
 }
 
-// The stock is the projection of these runs. All their batches are needed, and none expires.
+// The stock is the projection of these runs, and none of their batches expires.
 spec fn is_sound(product: Product, id: Int, slots: [Slot], weeks: [StockWeek]) -> Bool {
   weeks.size == product.demand.size
     and stock.is_projection(product, weeks)
     and (every week, now in weeks { now.made == output(slots, id, week) })
     and stock.ships_in_date(product, weeks)
-    and stock.needs_every_batch(product, weeks)
+}
+
+// Unless a run is firm, all its batches are needed.
+spec fn adds_only_needed(problem: Problem, id: Size, weeks: [StockWeek]) -> Bool {
+  product = problem.products.get(id) else return false
+  every week, now in weeks {
+    now.made == 0
+      or (any row in problem.firm { row.product == id and row.week == week })
+      or stock.needs_every_batch(product, weeks, week)
+  }
+}
+
+spec fn keeps_firm_rows(problem: Problem, slots: [Slot]) -> Bool {
+  every row in problem.firm {
+    problem.products.get(row.product) is some(product)
+      and output(slots, row.product, row.week) == row.batches * product.batch_size
+  }
+}
+
+// A frozen week runs just the products that have firm runs in it, in the order of their rows.
+spec fn keeps_frozen_weeks(problem: Problem, slots: [Slot]) -> Bool {
+  every week in 0..problem.frozen_weeks {
+    slots.filter(slot => slot.run.week == week).map(slot => slot.run.product)
+      == problem.firm.filter(row => row.week == week and row.batches > 0).map(row => row.product)
+  }
 }
 
 spec fn is_made_of(slots: [Slot], runs: [Run]) -> Bool {
@@ -93,8 +128,14 @@ pub fn Plan.new(take problem: Problem, runs: [Run]) -> Plan fails Violation {
 
   slots = timetable(problem, runs)
   var projections = List<List<StockWeek>>()
-  for id, product in problem.products { projections.push(checked_stock(product, id, slots)) }
+  for id, product in problem.products {
+    weeks = checked_stock(product, id, slots)
+    check_added_runs(problem, id, weeks)
+    projections.push(weeks)
+  }
 
+  check_firm_rows(problem, slots)
+  check_frozen_weeks(problem, slots)
   Plan { problem, slots, stock: projections }
 }
 
@@ -153,8 +194,41 @@ fn checked_stock(product: Product, id: Size, slots: [Slot]) -> List<StockWeek> f
 
   weeks = stock.project(product, made)
   if not stock.is_fresh(product, weeks) { fail Violation.expires }
-  if stock.has_spare_batch(product, weeks) { fail Violation.unneeded }
   weeks
+}
+
+fn check_added_runs(problem: Problem, id: Size, weeks: [StockWeek]) fails Violation {
+  proved require id < problem.products.size, stock.is_projection(problem.products[id], weeks)
+  proved require weeks.size == problem.products[id].demand.size
+  claim succeeds == adds_only_needed(problem, id, weeks)
+
+  for week, now in weeks {
+    if now.made == 0 or problem.is_firm(id, week) { continue }
+    if stock.has_spare_batch(problem.products[id], weeks, week) { fail Violation.unneeded }
+  }
+}
+
+fn check_firm_rows(problem: Problem, slots: [Slot]) fails Violation {
+  claim succeeds == keeps_firm_rows(problem, slots)
+
+  for row in problem.firm {
+    made = slots.sum(slot => {
+      if slot.run.product == row.product and slot.run.week == row.week { slot.units } else { 0 }
+    })
+
+    if made != row.batches * problem.products[row.product].batch_size {
+      fail Violation.firm_changed
+    }
+  }
+}
+
+fn check_frozen_weeks(problem: Problem, slots: [Slot]) fails Violation {
+  claim succeeds == keeps_frozen_weeks(problem, slots)
+
+  for week in 0..problem.frozen_weeks {
+    sequence = slots.filter(slot => slot.run.week == week).map(slot => slot.run.product)
+    if sequence != problem.firm_runs(week).map(row => row.product) { fail Violation.frozen_changed }
+  }
 }
 
 spec fn busy_minutes(slots: [Slot], week: Int) -> Int {

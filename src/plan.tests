@@ -116,3 +116,66 @@ test "three weeks' runs are refused just when a model that dates each unit refus
     }
   }
 }
+
+test "a firm row is kept exactly, even if it's more than the demand or forbids a run" {
+  problem = samples.with_firm(two_products([600, 600]), [(0, 0, 3), (1, 1, 0)])
+  expect Plan(problem, [run(0, 1, 2), run(0, 0, 3)]).stock[0][1].closing == 100
+  expect Plan(problem, [run(0, 0, each(2, 4))]) fails :firm_changed
+  expect Plan(problem, [run(0, 1)]) fails :firm_changed
+  expect Plan(problem, [run(0, 0, 3), run(1, 1)]) fails :firm_changed
+}
+
+test "a frozen week has just its firm runs, in the order of their rows" {
+  line = two_products([600, 600])
+  both = samples.with_firm(line, [(0, 1, 1), (1, 0, 1), (1, 1, 1), (0, 0, 1)], frozen_weeks: 1)
+  expect Plan(both, [run(0, 1), run(0, 0), run(1, 1), run(1, 0)]).slots.size == 4
+  expect Plan(both, [run(0, 0), run(0, 1), run(1, 0), run(1, 1)]) fails :frozen_changed
+
+  one = samples.with_firm(line, [(0, 1, 1)], frozen_weeks: 1)
+  expect Plan(one, [run(0, 1), run(0, 0)]) fails :frozen_changed
+  expect Plan(one, [run(0, 1), run(1, 0)]).slots.size == 2
+}
+
+// Ships one week at a time, and returns the late unit-weeks.
+fn lateness_of(product: Product, batches: [Size]) -> Int {
+  var original: Int = product.opening_stock, balance = 0, lateness = 0
+  for week, count in batches {
+    used = if week < product.opening_life { min(original, product.demand[week]) } else { 0 }
+    original -= used
+    balance += count * product.batch_size + used - product.demand[week]
+    lateness += max(-balance, 0)
+  }
+
+  lateness
+}
+
+test "a run beside firm ones is refused just when a batch fewer would be no later" {
+  (opening_stock, opening_life) = each((0, 0), (1, 3), (4, 1))
+  is_firm = [each(false, true), each(false, true), each(false, true)]
+  amounts: List<Units> = [0, 1, 3]
+  for orders in 0..27 {
+    demand: List<Units> = [amounts[orders % 3], amounts[orders / 3 % 3], amounts[orders / 9]]
+    product = Product { ..samples.product(demand), batch_size: 2, opening_stock, opening_life }
+    for choice in 0..27 {
+      batches: List<Size> = [choice % 3, choice / 3 % 3, choice / 9]
+      var rows = List<(Size, Size, Units)>(), runs = List<Run>(), has_spare = false
+      for week, count in batches {
+        if count > 0 { runs.push(run(week, 0, count)) }
+        if is_firm[week] {
+          rows.push((week, 0, count))
+        } else if count > 0 {
+          var fewer = copy batches
+          fewer[week] -= 1
+          if lateness_of(product, fewer) == lateness_of(product, batches) { has_spare = true }
+        }
+      }
+
+      problem = samples.with_firm(samples.problem([product], [600, 600, 600]), rows)
+      if has_spare {
+        expect Plan(problem, runs) fails :unneeded
+      } else {
+        expect Plan(problem, runs).lateness() == lateness_of(product, batches)
+      }
+    }
+  }
+}

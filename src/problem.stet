@@ -25,11 +25,25 @@ pub data Product {
 
 pub data Week { name: Text, minutes: Minutes }
 
+// Fixes how many batches of a product are made in a week. 0 forbids a run.
+pub data FirmRow { week: Size, product: Size, batches: Units }
+
 pub data Problem {
   products: List<Product>,
   weeks: List<Week>,
   changeover_cost: Price,  // For each hour.
   set_up_for: Size?,       // The product that the line last ran, or none if it starts clean.
+  firm: List<FirmRow> = [],
+  frozen_weeks: Size = 0,  // This many weeks at the start have only their firm runs, in row order.
+}
+
+pub fn Problem.is_firm(self, product: Size, week: Size) -> Bool {
+  @firm.any(row => row.product == product and row.week == week)
+}
+
+// Returns the week's firm runs, in the order of their rows.
+pub fn Problem.firm_runs(self, week: Size) -> List<FirmRow> {
+  @firm.filter(row => row.week == week and row.batches > 0)
 }
 
 // Returns how long a run takes, rounded up to a whole minute.

@@ -1,6 +1,6 @@
 // Small problems for the other modules' tests.
 import random
-import ./problem { Minutes, Price, Problem, Product, Speed, Units, Week }
+import ./problem { FirmRow, Minutes, Price, Problem, Product, Speed, Units, Week }
 
 // Returns a product whose batch of 100 takes an hour, and that keeps for a year.
 pub fn product(take demand: List<Units>) -> Product {
@@ -29,6 +29,12 @@ pub fn problem(products: [Product], minutes: [Minutes]) -> Problem {
     changeover_cost: 60,
     set_up_for: none,
   }
+}
+
+// Each row is (week, product, batches).
+pub fn with_firm(base: Problem, rows: [(Size, Size, Units)], frozen_weeks: Size = 0) -> Problem {
+  firm = rows.map(((week, id, batches)) => FirmRow { week, product: id, batches })
+  Problem { ..base, firm, frozen_weeks }
 }
 
 // Returns a problem with small, odd numbers: short lives, closed weeks, and changeovers that may be

@@ -130,10 +130,17 @@ spec fn met_from_opening(product: Product, count: Int) -> Int {
   min(product.opening_stock, product.demand.first_items(min(count, product.opening_life)).sum())
 }
 
-// With a batch fewer, the runs wouldn't cover the demand that the opening stock can't meet.
-pub spec fn needs_every_batch(product: Product, stock: [StockWeek]) -> Bool {
-  stock.sum(now => now.made) - product.batch_size
-    < product.demand.sum() - met_from_opening(product, product.demand.size)
+// With a batch fewer, the runs up to the end of this week wouldn't cover the demand up to then that
+// the opening stock can't meet.
+spec fn is_short_without_batch(product: Product, stock: [StockWeek], week: Int) -> Bool {
+  stock.first_items(week + 1).sum(now => now.made) - product.batch_size
+    < product.demand.first_items(week + 1).sum() - met_from_opening(product, week + 1)
+}
+
+// The demand needs every batch of a run in this week. A later run doesn't make up for one that an
+// earlier order would have to wait for.
+pub spec fn needs_every_batch(product: Product, stock: [StockWeek], week: Size) -> Bool {
+  any later in week..stock.size { is_short_without_batch(product, stock, later) }
 }
 
 pub proof fn demand_balances(product: Product, stock: [StockWeek], count: Int) {
@@ -154,15 +161,17 @@ proof fn opening_stock_goes_first(product: Product, stock: [StockWeek], count: I
   if count > 1 { opening_stock_goes_first(product, stock, count - 1) }
 }
 
-// Checks whether the plan ends with a whole batch or more left from its runs. Nothing else limits
-// the stock that's still in date after the last week.
-pub fn has_spare_batch(product: Product, stock: [StockWeek]) -> Bool {
+// Checks whether every week from this one on closes with a whole batch or more from the runs.
+pub fn has_spare_batch(product: Product, stock: [StockWeek], week: Size) -> Bool {
   proved require is_projection(product, stock), stock.size == product.demand.size
-  claim result == not needs_every_batch(product, stock)
+  claim result == not needs_every_batch(product, stock, week)
 
-  last = stock.last() else return false
-  proof totals_balance(product, stock, stock.size)
-  proof demand_balances(product, stock, stock.size)
-  proof opening_stock_goes_first(product, stock, stock.size)
-  last.closing - last.original >= product.batch_size
+  for later in week..stock.size {
+    proof totals_balance(product, stock, later + 1)
+    proof demand_balances(product, stock, later + 1)
+    proof opening_stock_goes_first(product, stock, later + 1)
+    if stock[later].closing - stock[later].original < product.batch_size { return false }
+  }
+
+  true
 }
