@@ -2,6 +2,9 @@
 // be taken back cheaply. A product has at most one run in a week.
 //
 // Batches that are needed but have no run wait in an extra week after the last, `unplanned()`.
+//
+// Firm runs take their time and their place in the schedules. But the needs are net of them, so the
+// batches that are counted and moved here are only those that the program adds.
 import ./needs { Need }
 import ./plan { Run }
 import ./problem { Problem, to_float }
@@ -9,7 +12,7 @@ import ./problem { Problem, to_float }
 pub data Score {
   lateness: Int,  // In unit-weeks.
   changeover_minutes: Int,
-  holding_cost: F64,  // Only for what the runs make, since the opening stock's is fixed.
+  holding_cost: F64,  // Only what the added runs bring, since the rest is fixed.
 }
 
 data Schedule { sequence: List<Size> = [], filling: Int = 0, cleaning: Int = 0 }
@@ -23,26 +26,40 @@ data State {
 pub type Draft {
   pub readonly problem: read Problem,
   pub readonly needs: List<List<Need>>,
+  fixed: List<List<Size?>>,  // By product and week, the batches that the program can't choose.
   state: State,
   kept: State,  // The state at the last `keep`. It differs only in the changed weeks and products.
   changed_weeks: List<Size> = [],
   changed_products: List<Size> = [],
 }
 
-// Returns a draft with no runs.
+// Returns a draft with just the firm runs, in the order of their rows.
 pub fn Draft.new(problem: Problem) -> Draft {
-  all_needs = problem.products.map(product => needs.net(product))
+  fixed = List.filled_by(problem.products.size, id => problem.fixed_batches(id))
+  all_needs = List.filled_by(fixed.size, id => needs.net_of_firm(problem.products[id], fixed[id]))
   state = State {
     schedules: List.filled(problem.weeks.size, Schedule {}),
-    made: all_needs.map(weeks => weeks.map(_ => 0) + [weeks[weeks.size - 1].batches]),
+    made: all_needs.map(weeks => weeks.map(_ => 0) + [needs.useful_batches(weeks)]),
     score: Score {
-      lateness: all_needs.sum(weeks => weeks.sum(need => need.units)),
+      lateness: all_needs.sum(weeks => weeks.sum(need => max(need.units, 0))),
       changeover_minutes: 0,
       holding_cost: 0.0,
     },
   }
 
-  Draft { problem, needs: all_needs, state, kept: state }
+  var draft = Draft { problem, needs: all_needs, fixed, state, kept: state }
+  for week in 0..problem.weeks.size {
+    for row in problem.firm_runs(week) {
+      edit schedule = draft.state.schedules[week]
+      schedule.sequence.push(row.product)
+      schedule.filling += problem.products[row.product].run_minutes(row.batches)
+    }
+
+    draft.recount_cleaning(week)
+  }
+
+  draft.keep()
+  draft
 }
 
 pub fn Draft.unplanned(self) -> Size { @problem.weeks.size }
@@ -51,6 +68,7 @@ pub fn Draft.score(self) -> Score { @state.score }
 
 pub fn Draft.sequence(self, week: Size) -> [Size] { @state.schedules[week].sequence }
 
+// Returns the batches that the program has added, which are 0 for a firm run.
 pub fn Draft.batches(self, product: Size, week: Size) -> Int {
   made = @state.made[product]
   made[week] - (if week == 0 { 0 } else { made[week - 1] })
@@ -60,7 +78,8 @@ pub fn Draft.runs(self) -> List<Run> {
   var runs = List<Run>()
   for week, schedule in @state.schedules {
     for product in schedule.sequence {
-      runs.push(Run { week, product, batches: @batches(product, week) })
+      batches = @fixed[product][week] else @batches(product, week)
+      runs.push(Run { week, product, batches })
     }
   }
 
@@ -80,8 +99,10 @@ pub fn Draft.shortfall(self, product: Size, week: Size) -> Int {
   @needs[product][week].batches - @state.made[product][week]
 }
 
-// Returns how many batches can go from one week to another without expiring.
+// Returns how many batches can go from one week to another without any run expiring.
 pub fn Draft.movable(self, product: Size, from: Size, to: Size) -> Int {
+  if to != @unplanned() and @fixed[product][to] is not none { return 0 }
+
   var count = @batches(product, from)
   for week in to..from {
     count = min(count, @needs[product][week].most_batches - @state.made[product][week])
@@ -98,10 +119,30 @@ pub fn Draft.room_for(self, product: Size, week: Size) -> Int {
   max(item.batches_within(@idle(week) - cleaning + item.run_minutes(batches)) - batches, 0)
 }
 
-// Makes `count` batches in week `to` and not in week `from`. This may overload a week.
+// Makes `count` batches in week `to` and not in week `from`, and drops any that are then of no use.
+// This may overload a week.
 pub fn Draft.shift(edit self, product: Size, from: Size, to: Size, count: Int) {
   require from != to, 1 <= count <= @movable(product, from, to)
 
+  @transfer(product, from, to, count)
+  @drop_unneeded(product)
+}
+
+// A batch may be needed only until a firm run catches up with the demand. It's of no use once it
+// moves past that run, or another batch is made before it.
+fn Draft.drop_unneeded(edit self, product: Size) {
+  var useful = 0
+  for week in reverse 0..@unplanned() {
+    useful = max(useful, @needs[product][week].batches)
+    surplus = @state.made[product][week] - useful
+    if surplus <= 0 { return }
+
+    count = min(surplus, @batches(product, week))
+    if count > 0 { @transfer(product, week, @unplanned(), count) }
+  }
+}
+
+fn Draft.transfer(edit self, product: Size, from: Size, to: Size, count: Int) {
   @resize_run(product, from, -count)
   @resize_run(product, to, count)
   @changed_products.push_unique(product)

@@ -52,3 +52,18 @@ test "the running score matches the checked plan's" (seed: u64, steps: List<Step
     }
   }
 }
+
+test "a batch is dropped once a firm run or an earlier batch leaves it of no use" {
+  line = samples.problem([samples.product([200, 0, 0, 0])], [600, 600, 600, 600])
+  problem = samples.with_firm(line, [(1, 0, 1)])
+  var draft = Draft(problem)
+  draft.shift(0, draft.unplanned(), 2, 1)
+  expect draft.runs().map(run => (run.week, run.batches)) == [(1, 1), (2, 1)]
+
+  draft.shift(0, draft.unplanned(), 0, 1)
+  expect draft.runs().map(run => (run.week, run.batches)) == [(0, 1), (1, 1)]
+
+  draft.shift(0, draft.unplanned(), 0, 1)
+  draft.shift(0, 0, 3, 1)
+  expect draft.runs().map(run => (run.week, run.batches)) == [(0, 1), (1, 1)]
+}

@@ -26,12 +26,14 @@ fn add_batches(edit draft: Draft, product: Size, week: Size, wanted: Int) {
   if draft.overloaded_week() is none { draft.keep() } else { draft.undo() }
 }
 
-// Gives an empty draft the runs of an earlier plan, in their order, for a search to go on from.
+// Gives a new draft the runs of an earlier plan, in their order, for a search to go on from.
 pub fn load_runs(edit draft: Draft, runs: [Run]) {
   for run in runs {
-    draft.shift(run.product, draft.unplanned(), run.week, run.batches)
+    if not draft.problem.is_firm(run.product, run.week) {
+      draft.shift(run.product, draft.unplanned(), run.week, run.batches)
+    }
 
-    // The sort is stable, so it just moves the new run to the end of its week.
+    // The sort is stable, so it just moves this run to the end of its week.
     draft.reorder(run.week, (edit sequence) => sequence.sort_by(product => product == run.product))
   }
 

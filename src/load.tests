@@ -24,14 +24,14 @@ test "work is late rather than so early that it expires" {
 }
 
 test "the first plan obeys the rules" (seed: u64) {
-  problem = samples.awkward(seed, 4, 6)
+  problem = each(samples.awkward(seed, 4, 6), samples.awkward_firm(seed, 4, 6))
   var draft = Draft(problem)
   load_weeks(edit draft)
   expect Plan(problem, draft.runs()).slots.size == draft.runs().size
 }
 
 test "a draft can be given an earlier plan's runs" (seed: u64) {
-  problem = samples.awkward(seed, 4, 6)
+  problem = each(samples.awkward(seed, 4, 6), samples.awkward_firm(seed, 4, 6))
   plan = planner.solve(problem, 5)
   runs = plan.slots.map(slot => slot.run)
   var draft = Draft(problem)

@@ -51,6 +51,8 @@ fn resequence(edit draft: Draft, edit rng: Rng, week: Size) {
 // Moves all or part of a run to another week. That merges it with any run that's there.
 fn move_run(edit draft: Draft, edit rng: Rng, from: Size) {
   product = rng.choice(draft.sequence(from)) else return
+  if draft.batches(product, from) == 0 { return }  // The run is firm.
+
   to = pick_week(draft, edit rng, product, from)
   if to == from { return }
 

@@ -3,10 +3,22 @@ import ./plan { Plan }
 import ./problem { to_float }
 import ./samples
 
+// Leaves out the opening stock. It's exact, since the samples' prices are in halves.
+fn holding_cost(plan: Plan) -> F64 {
+  var cost = 0.0
+  for id, weeks in plan.stock {
+    held = weeks.sum(now => now.closing - now.original)
+    cost += F64(held) * to_float(plan.problem.products[id].holding_cost)
+  }
+
+  cost
+}
+
 // The planner only checks the draft that it ends with. This checks those on the way, which could
 // each be the last on some other input, and keeps bad changes too, to reach more of them.
 test "a change that fits gives a plan that passes the check, with the draft's score" (seed: u64) {
-  problem = samples.awkward(seed, 4, 5)
+  problem = each(samples.awkward(seed, 4, 5), samples.awkward_firm(seed, 4, 5))
+  firm_holding_cost = holding_cost(Plan(problem, samples.firm_runs_alone(problem)))
   var draft = Draft(problem), rng = random.new(seed)
   load.load_weeks(edit draft)
   for _ in 0..100 {
@@ -21,14 +33,8 @@ test "a change that fits gives a plan that passes the check, with the draft's sc
 
     draft.keep()
     checked = Plan(problem, draft.runs())
-    var holding_cost = 0.0
-    for id, weeks in checked.stock {
-      held = weeks.sum(now => now.closing - now.original)
-      holding_cost += F64(held) * to_float(problem.products[id].holding_cost)
-    }
-
     expect draft.score().lateness == checked.stock.sum(weeks => weeks.sum(now => now.overdue))
     expect draft.score().changeover_minutes == checked.slots.sum(slot => slot.changeover)
-    expect draft.score().holding_cost == holding_cost  // Exact, since the prices are in halves.
+    expect draft.score().holding_cost == holding_cost(checked) - firm_holding_cost
   }
 }

@@ -1,5 +1,5 @@
-// Nets a product's demand against its opening stock, to find how early and how late its batches
-// may be made. All the amounts are running totals, from the start of the plan.
+// Nets a product's demand against its opening stock and its firm runs, to find how early and how
+// late its batches may be made. All the amounts are running totals, from the start of the plan.
 import ./problem { Product }
 
 pub data Need {
@@ -8,7 +8,7 @@ pub data Need {
   most_batches: Int,  // Making more than this by then would let some expire, or be of no use.
 }
 
-// Returns a Need for each week.
+// Returns a Need for each week, as if there were no firm runs.
 pub fn net(product: Product) -> List<Need> {
   usable = min(product.opening_stock, product.demand.first_items(product.opening_life).sum())
   var ordered = 0, units = List<Int>()
@@ -27,3 +27,25 @@ pub fn net(product: Product) -> List<Need> {
     },
   })
 }
+
+// Returns what's left for other runs to make, given each week's firm batches. A firm run lowers the
+// totals from its week on, so they may fall, even below 0. `most_batches` is only negative if the
+// firm runs would expire by themselves.
+pub fn net_of_firm(product: Product, firm: [Size?]) -> List<Need> {
+  var weeks = net(product), made = 0
+  for week, edit need in weeks {
+    made += firm[week] else 0
+    need.units -= made * product.batch_size
+    need.batches -= made
+    need.most_batches -= made
+  }
+
+  // What's made from this week on outlasts the plan, so it's only limited by being of use.
+  lasting_from = max(weeks.size - product.shelf_life + 1, 0)
+  useful = useful_batches(weeks)
+  for edit need in weeks[lasting_from..] { need.most_batches = useful }
+  weeks
+}
+
+// Returns the most batches that any of these weeks needs.
+pub fn useful_batches(weeks: [Need]) -> Int { max(weeks.map(need => need.batches).max() else 0, 0) }

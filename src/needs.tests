@@ -17,3 +17,15 @@ test "a batch has to wait until all of it can ship in date" {
   expect needs.map(need => need.batches) == [1, 1, 1, 2, 2]
   expect needs.map(need => need.most_batches) == [0, 0, 1, 1, 2]
 }
+
+test "a firm run only covers the demand from its week on" {
+  needs = net_of_firm(samples.product([100, 100, 50]), [none, 3, none])
+  expect needs.map(need => need.units) == [100, -100, -50]
+  expect needs.map(need => need.batches) == [1, -1, 0]
+  expect needs.map(need => need.most_batches) == [1, 1, 1]
+}
+
+test "there's no room for a batch that would leave a firm run to expire" {
+  product = Product { ..samples.product([100, 100, 0]), shelf_life: 2 }
+  expect net_of_firm(product, [none, 2, none]).map(need => need.most_batches) == [2, 0, 1]
+}

@@ -40,7 +40,7 @@ test "a product that keeps is pulled forward to make time for one that doesn't" 
 }
 
 test "any problem gets a plan that obeys the rules" (seed: u64) {
-  problem = samples.awkward(seed, 4, 6)
+  problem = each(samples.awkward(seed, 4, 6), samples.awkward_firm(seed, 4, 6))
   expect solve(problem, 20).problem == problem
 }
 
@@ -90,7 +90,7 @@ test "one unit is made on time, however dear the cleaning for it is" {
 }
 
 fn expect_no_later_than_free(seed: u64, price: Price, effort: Size) {
-  problem = samples.awkward(seed, 5, 6)
+  problem = each(samples.awkward(seed, 5, 6), samples.awkward_firm(seed, 5, 6))
   priced = solve(Problem { ..problem, changeover_cost: price }, effort)
   free = solve(Problem { ..problem, changeover_cost: 0 }, effort)
   expect priced.lateness() <= free.lateness()

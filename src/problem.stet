@@ -41,6 +41,16 @@ pub fn Problem.is_firm(self, product: Size, week: Size) -> Bool {
   @firm.any(row => row.product == product and row.week == week)
 }
 
+// Returns the product's batches in each week, or none where the program may choose them.
+pub fn Problem.fixed_batches(self, product: Size) -> List<Size?> {
+  var weeks = List<Size?>.filled(@weeks.size, none)
+  for row in @firm {
+    if row.product == product { weeks[row.week] = row.batches }
+  }
+
+  weeks
+}
+
 // Returns the week's firm runs, in the order of their rows.
 pub fn Problem.firm_runs(self, week: Size) -> List<FirmRow> {
   @firm.filter(row => row.week == week and row.batches > 0)

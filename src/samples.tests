@@ -1,5 +1,6 @@
 // Small problems for the other modules' tests.
 import random
+import ./plan { Plan, Run }
 import ./problem { FirmRow, Minutes, Price, Problem, Product, Speed, Units, Week }
 
 // Returns a product whose batch of 100 takes an hour, and that keeps for a year.
@@ -69,4 +70,28 @@ pub fn awkward(seed: u64, product_count: Size, week_count: Size) -> Problem {
     changeover_cost: Price.units(rng.below(4) * 20_000_000),
     set_up_for: if rng.chance(0.5) { rng.below(product_count) } else { none },
   }
+}
+
+// Returns a run for each firm row that makes something, by week and then in row order.
+pub fn firm_runs_alone(line: Problem) -> List<Run> {
+  rows = line.firm.filter(row => row.batches > 0).sorted_by(row => row.week)
+  rows.map(row => Run { week: row.week, product: row.product, batches: row.batches })
+}
+
+// Returns an awkward problem with random firm rows, which fit and keep if nothing else is made.
+pub fn awkward_firm(seed: u64, product_count: Size, week_count: Size) -> Problem {
+  var line = awkward(seed, product_count, week_count), rng = random.new(~seed)
+  for _ in 0..rng.between(1, product_count * week_count) {
+    row = FirmRow {
+      week: rng.below(week_count),
+      product: rng.below(product_count),
+      batches: rng.below(4),
+    }
+
+    if line.is_firm(row.product, row.week) { continue }
+    line.firm.push(row)
+    _ = Plan(line, firm_runs_alone(line)) catch _ { _ = line.firm.pop() }
+  }
+
+  line
 }
