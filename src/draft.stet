@@ -163,6 +163,8 @@ fn Draft.transfer(edit self, product: Size, from: Size, to: Size, count: Int) {
 
 // Changes the order of a week's runs, which `arrange` may only permute. This may overload a week.
 pub fn Draft.reorder(edit self, week: Size, arrange: fn(edit [Size])) {
+  require week >= @problem.frozen_weeks
+
   arrange(edit @state.schedules[week].sequence)
   @update_cleaning(week)
 }

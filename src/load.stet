@@ -29,6 +29,7 @@ fn add_batches(edit draft: Draft, product: Size, week: Size, wanted: Int) {
 // Gives a new draft the runs of an earlier plan, in their order, for a search to go on from.
 pub fn load_runs(edit draft: Draft, runs: [Run]) {
   for run in runs {
+    if run.week < draft.problem.frozen_weeks { continue }
     if not draft.problem.is_firm(run.product, run.week) {
       draft.shift(run.product, draft.unplanned(), run.week, run.batches)
     }

@@ -1,5 +1,6 @@
 // The changes that the search tries. Each one is random, and may turn out to do nothing. None lets
-// a batch expire, but any may overload a week or make demand late.
+// a batch expire or changes a firm row or a frozen week, but any may overload a week or make demand
+// late.
 import random { Rng }
 import ./draft { Draft }
 
@@ -7,7 +8,10 @@ import ./draft { Draft }
 const max_repairs = 3
 
 pub fn try_one(edit draft: Draft, edit rng: Rng) {
-  week = rng.below(draft.unplanned())
+  require draft.problem.frozen_weeks < draft.unplanned()
+
+  first_open = draft.problem.frozen_weeks
+  week = first_open + rng.below(draft.unplanned() - first_open)
   change(edit draft, edit rng, week)
 
   for _ in 0..max_repairs {
@@ -16,7 +20,7 @@ pub fn try_one(edit draft: Draft, edit rng: Rng) {
     // Taking work out isn't the only cure. Another order may fit, and so may an extra run, if
     // cleaning by way of that product is quicker.
     if rng.below(8) == 0 {
-      change(edit draft, edit rng, rng.between(max(full - 1, 0), full))
+      change(edit draft, edit rng, rng.between(max(full - 1, first_open), full))
     } else {
       evict(edit draft, edit rng, full, week)
     }

@@ -54,3 +54,46 @@ test "it's the best on problems that evicting runs alone didn't solve" {
   (seed, products, weeks) = each((274, 3, 3), (342, 2, 4), (359, 2, 4))
   expect_best(seed, products, weeks, 3000)
 }
+
+// Returns the best rank of any plan that begins with `runs`, and has no more before `week`. A
+// plan's beginning lacks the later firm runs, so it may break the rules about those.
+fn best_firm_rank(problem: Problem, edit runs: List<Run>, week: Size) -> (Int, Int)? {
+  var best: (Int, Int)? = rank(Plan(problem, runs)) catch broken {
+    if broken is not :firm_changed | :frozen_changed { return none }
+    none
+  }
+
+  for next in week..problem.weeks.size {
+    for product, item in problem.products {
+      row = problem.firm.first_where(row => row.week == next and row.product == product)
+      least = max(row?.batches else 1, 1)
+      most = row?.batches else item.demand.sum().ceil_div(item.batch_size)
+      for batches in least..=most {
+        runs.push(Run { week: next, product, batches })
+        if best_firm_rank(problem, edit runs, next) is some(found) {
+          best = min(best else found, found)
+        }
+
+        _ = runs.pop()
+      }
+    }
+
+    // No later run can stand in for a firm one that this week lacks.
+    made = runs.filter(run => run.week == next).map(run => run.product)
+    if problem.firm_runs(next).any(row => not made.has(row.product)) { break }
+  }
+
+  best
+}
+
+fn expect_best_firm(seed: Int, products: Size, weeks: Size, effort: Size) {
+  problem = samples.awkward_firm(u64(seed), products, weeks)
+  var runs = List<Run>()
+  expect rank(planner.solve(problem, effort)) == best_firm_rank(problem, edit runs, 0)
+}
+
+test "the plan around firm runs and frozen weeks is the best there is" {
+  set_time_limit(120s)
+  (products, weeks) = each((2, 4), (3, 3))
+  expect_best_firm(each(0..60), products, weeks, 500)
+}

@@ -102,3 +102,8 @@ test "no price of cleaning gives more lateness than free cleaning" (seed: u64, p
 }
 
 test "even the smallest price adds no lateness" { expect_no_later_than_free(65535, 0.000001, 10) }
+
+test "with every week frozen, the plan is just the firm runs" (seed: u64) {
+  problem = Problem { ..samples.awkward_firm(seed, 4, 6), frozen_weeks: 6 }
+  expect solve(problem, 20).slots.map(slot => slot.run) == samples.firm_runs_alone(problem)
+}

@@ -43,7 +43,8 @@ pub fn Problem.is_firm(self, product: Size, week: Size) -> Bool {
 
 // Returns the product's batches in each week, or none where the program may choose them.
 pub fn Problem.fixed_batches(self, product: Size) -> List<Size?> {
-  var weeks = List<Size?>.filled(@weeks.size, none)
+  var weeks =
+    List<Size?>.filled_by(@weeks.size, week => if week < @frozen_weeks { 0 } else { none })
   for row in @firm {
     if row.product == product { weeks[row.week] = row.batches }
   }

@@ -79,6 +79,7 @@ pub fn firm_runs_alone(line: Problem) -> List<Run> {
 }
 
 // Returns an awkward problem with random firm rows, which fit and keep if nothing else is made.
+// About half of them have frozen weeks, though never the last.
 pub fn awkward_firm(seed: u64, product_count: Size, week_count: Size) -> Problem {
   var line = awkward(seed, product_count, week_count), rng = random.new(~seed)
   for _ in 0..rng.between(1, product_count * week_count) {
@@ -93,5 +94,6 @@ pub fn awkward_firm(seed: u64, product_count: Size, week_count: Size) -> Problem
     _ = Plan(line, firm_runs_alone(line)) catch _ { _ = line.firm.pop() }
   }
 
+  if rng.chance(0.5) { line.frozen_weeks = rng.below(week_count) }
   line
 }
