@@ -5,6 +5,7 @@ import ./late { Entry, Late }
 import ./needs
 import ./plan { Plan, Slot }
 import ./problem { Problem }
+import ./stock { StockWeek }
 
 const late_columns: List<Align> = [:left, :left, :right, :right]
 
@@ -100,22 +101,35 @@ fn expiring_leftovers(plan: Plan) -> Text {
   weeks = plan.problem.weeks
   var warnings = ""
   for id, product in plan.problem.products {
-    last = plan.stock[id].last() else continue
-    left = last.closing - last.original
-    if left == 0 { continue }
+    var older_sales = 0
+    for made_in, left in leftovers(plan.stock[id]) {
+      if left == 0 { continue }
 
-    // Less than a batch is left, so it's all from the last run.
-    made_in = plan.stock[id].find_last_where(now => now.made > 0) else panic("a run made it")
-    weeks_to_sell = made_in + product.shelf_life - weeks.size
-    sales = i128(product.demand.sum()) * weeks_to_sell / weeks.size
-    if sales >= left { continue }
+      weeks_to_sell = made_in + product.shelf_life - weeks.size
+      demand = i128(product.demand.sum()) * weeks_to_sell / weeks.size
+      sales = Int(min(demand - older_sales, left))
+      older_sales += sales
+      if sales == left { continue }
 
-    warnings.add("Warning: the plan ends with {left.with_commas()} of {printable(product.name)} ")
-    warnings.add("made in {printable(weeks[made_in].name)}, ")
-    warnings.add("and at its average demand {(left - Int(sales)).with_commas()} would expire.\n")
+      warnings.add("Warning: the plan ends with {left.with_commas()} of {printable(product.name)} ")
+      warnings.add("made in {printable(weeks[made_in].name)}, ")
+      warnings.add("and at its average demand {(left - sales).with_commas()} would expire.\n")
+    }
   }
 
   warnings
+}
+
+// Returns what's left of each week's run when the plan ends. The oldest stock ships first.
+fn leftovers(weeks: [StockWeek]) -> List<Int> {
+  last = weeks.last() else return []
+  var undated = last.closing - last.original, left = List.filled(weeks.size, 0)
+  for week, now in reverse weeks {
+    left[week] = min(now.made, undated)
+    undated -= left[week]
+  }
+
+  left
 }
 
 fn late_demand(plan: Plan) -> Text {

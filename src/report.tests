@@ -1,5 +1,5 @@
 import ./plan { Run }
-import ./problem { Minutes, Product }
+import ./problem { Minutes, Product, Units }
 import ./samples
 
 test "the whole report" {
@@ -151,4 +151,27 @@ test "the largest demand with the longest life gets no warning" {
   }
 
   expect stock_warnings([salt], List<(Size, Size)>.filled_by(12, week => (week, 0))).is_empty()
+}
+
+// Returns the leftovers' warnings for a plan of firm runs, each of which is (week, 0, batches).
+fn firm_leftovers(product: Product, rows: [(Size, Size, Units)]) -> Text {
+  problem = samples.with_firm(samples.problem([product], [600, 600, 600, 600]), rows)
+  expiring_leftovers(Plan(problem, samples.firm_runs_alone(problem)))
+}
+
+test "each run with leftovers gets a warning, oldest first, and the older ones sell first" {
+  milk = Product { ..samples.product([0, 50, 50, 50]), shelf_life: 4 }
+  expect firm_leftovers(milk, [(3, 0, 1), (1, 0, 2), (2, 0, 1)]) == """
+    Warning: the plan ends with 50 of p0 made in w1, and at its average demand 13 would expire.
+    Warning: the plan ends with 100 of p0 made in w2, and at its average demand 62 would expire.
+    Warning: the plan ends with 100 of p0 made in w3, and at its average demand 63 would expire.
+
+    """
+}
+
+test "older leftovers that sell out take only their own share of a later run's sales" {
+  milk = Product { ..samples.product([0, 0, 90, 100]), shelf_life: 4 }
+  expect firm_leftovers(milk, [(2, 0, 2), (3, 0, 2)])
+    == "Warning: the plan ends with 200 of p0 made in w3, "
+      + "and at its average demand 68 would expire.\n"
 }
