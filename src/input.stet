@@ -1,16 +1,19 @@
-// Reads the planner's four CSV tables as a Problem, or says where the first mistake is.
+// Reads the planner's CSV tables as a Problem, or says where the first mistake is.
 import csv
-import ./problem { BatchSize, Minutes, Price, Problem, Product, ShelfLife, Speed, Units, Week }
+import ./problem {
+  BatchSize, FirmRow, Minutes, Price, Problem, Product, ShelfLife, Speed, Units, Week,
+}
 
 pub table Sheet | file: Str {
   products      | "products.csv"
   weeks         | "weeks.csv"
   demand        | "demand.csv"
   changeovers   | "changeovers.csv"
+  firm          | "firm.csv"
 }
 
 // The text of each file.
-pub data Sheets { products: Text, weeks: Text, demand: Text, changeovers: Text }
+pub data Sheets { products: Text, weeks: Text, demand: Text, changeovers: Text, firm: Text? = none }
 
 pub data Mistake { sheet: Sheet, message: Text }
 
@@ -30,9 +33,11 @@ data ProductRow {
 }
 
 data WeekRow { week: Name, minutes: Minutes }
+data NamedFirmRow { week: Name, product: Name, batches: Units }
 
 ProductRow is csv.Csv
 WeekRow is csv.Csv
+NamedFirmRow is csv.Csv
 
 data Row { line: Size, cells: List<Text> }
 
@@ -40,7 +45,7 @@ data Row { line: Size, cells: List<Text> }
 // each column's position in the file.
 data Table { rows: List<Row>, columns: List<Size> }
 
-// The line starts clean in the Problem that this returns.
+// The line starts clean, and no week is frozen, in the Problem that this returns.
 pub fn parse(sheets: Sheets, changeover_cost: Price) -> Problem fails Mistake {
   rows = records<ProductRow>(:products, sheets.products)
   weeks = records<WeekRow>(:weeks, sheets.weeks)
@@ -74,6 +79,8 @@ pub fn parse(sheets: Sheets, changeover_cost: Price) -> Problem fails Mistake {
     weeks: weeks.map(row => Week { name: row.week, minutes: row.minutes }),
     changeover_cost,
     set_up_for: none,
+    has_firm_file: sheets.firm is not none,
+    firm: if sheets.firm is some(text) { parse_firm(text, product_names, week_names) } else { [] },
   }
 }
 
@@ -127,9 +134,13 @@ fn records<T: csv.Csv + Owned>(sheet: Sheet, text: Str) -> List<T> fails Mistake
   var rows = List<T>()
   {
     var reader = csv.named_reader(used_text, ',')
+    if sheet is :firm {
+      require_columns(sheet, reader, used.columns, csv.column_names<T>())
+    }
+
     while reader.next() {
       rows.push(reader.decode<T>(options))
-      if sheet is :products {
+      if sheet is :products | :firm {
         refuse_unknown_columns(sheet, reader, used.columns, csv.column_names<T>())
       }
     }
@@ -141,8 +152,19 @@ fn records<T: csv.Csv + Owned>(sheet: Sheet, text: Str) -> List<T> fails Mistake
     })
   }
 
-  if rows.is_empty() { fail mistake(sheet, "there are no {sheet.name}") }
+  if rows.is_empty() and sheet is not :firm { fail mistake(sheet, "there are no {sheet.name}") }
   rows
+}
+
+// Checks the header of a file that may have no rows, since no row would then show a mistake in it.
+fn require_columns(sheet: Sheet, reader: csv.Reader, columns: [Size], known: [Text]) fails Mistake {
+  if columns.is_empty() { fail mistake(sheet, "the file is empty") }
+  refuse_unknown_columns(sheet, reader, columns, known)
+  for name in known {
+    if not reader.names.any(heading => heading.trim_chars(padding) == name) {
+      fail mistake(sheet, "there's no column for \"{name}\"")
+    }
+  }
 }
 
 // A wrong heading on an optional column would pass for leaving that column out. A column with no
@@ -152,7 +174,7 @@ fn refuse_unknown_columns(sheet: Sheet, reader: csv.Reader, columns: [Size], kno
   for at, name in reader.names {
     heading = name.trim_chars(padding)
     if heading.is_empty() {
-      if reader.row[at].is_blank() { continue }
+      if reader.row.is_empty() or reader.row[at].is_blank() { continue }
       fail mistake(
         sheet,
         "line {reader.line}: column {columns[at] + 1} has a value, but no heading",
@@ -253,6 +275,25 @@ fn parse_changeovers(row: Row, from: Size, products: [ProductRow]) -> List<Minut
   }
 
   times
+}
+
+fn parse_firm(text: Str, products: Map<Text, Size>, weeks: Map<Text, Size>) -> List<FirmRow>
+    fails Mistake {
+  var rows = List<FirmRow>(), seen = Set<(Size, Size)>()
+  for row in records<NamedFirmRow>(:firm, text) {
+    week =
+      weeks.get(row.week) else fail mistake(:firm, "the week \"{row.week}\" isn't in weeks.csv")
+    product = products.get(row.product)
+      else fail mistake(:firm, "the product \"{row.product}\" isn't in products.csv")
+    if seen.has((week, product)) {
+      fail mistake(:firm, "\"{row.product}\" is listed twice for \"{row.week}\"")
+    }
+
+    seen.add((week, product))
+    rows.push(FirmRow { week, product, batches: row.batches })
+  }
+
+  rows
 }
 
 fn bad_cell(sheet: Sheet, row: Row, column: Str, expected: Str) -> Mistake {

@@ -1,5 +1,7 @@
 const heading = "product,units_per_hour,batch_size,shelf_life_weeks,holding_cost,opening_stock"
 
+const good_firm = "week,product,batches\nW2,cola,0\nW1,lime,3\nW1,cola,1000000000\n"
+
 fn good() -> Sheets {
   Sheets {
     products: "{heading}\ncola,1200.5,100,8,0.02,40\nlime,600,50,2,0.1,0\n",
@@ -122,12 +124,13 @@ test "a damaged table is refused, or gives a problem of the right shape" (
   position: u8,
   replacement: Text?,
 ) {
-  var sheets = good()
+  var sheets = good(), firm: Text = good_firm
   edit text = match sheet {
     :products => sheets.products
     :weeks => sheets.weeks
     :demand => sheets.demand
     :changeovers => sheets.changeovers
+    :firm => firm
   }
 
   at = Int(position) % text.size
@@ -137,7 +140,9 @@ test "a damaged table is refused, or gives a problem of the right shape" (
     copy text[..at]
   }
 
+  if sheet is :firm { sheets.firm = firm }
   parsed = parse(sheets, 0) catch _ { return }
+  expect parsed.firm.all(row => row.week < parsed.weeks.size and row.product < parsed.products.size)
   expect parsed.products.all(product => product.demand.size == parsed.weeks.size)
   expect parsed.products.all(product => product.changeover_to.size == parsed.products.size)
 }
@@ -186,12 +191,13 @@ fn with_gaps(text: Str, gaps: [(Gap, Blank)]) -> Text {
 }
 
 test "no blank rows or columns change the problem, in any file" (gaps: List<(Gap, Blank)>) {
-  plain = good()
+  plain = Sheets { ..good(), firm: good_firm }
   sheets = Sheets {
     products: with_gaps(plain.products, gaps),
     weeks: with_gaps(plain.weeks, gaps),
     demand: with_gaps(plain.demand, gaps),
     changeovers: with_gaps(plain.changeovers.trim_prefix("from"), gaps),
+    firm: with_gaps(good_firm, gaps),
   }
 
   expect complaint(sheets) == "accepted"
@@ -224,4 +230,46 @@ test "a mistake's line is counted in the file as it was written" {
     == `weeks.csv: line 7, column "minutes": must be a whole number`
   expect with_weeks(",,,\nweek,minutes,note,note\nW1,1,,\nW2,1,,")
     == "weeks.csv: two columns have the same name, on line 2"
+}
+
+fn with_firm(firm: Str) -> Text { complaint(Sheets { ..good(), firm }) }
+
+test "firm rows keep their order, and are matched by name" {
+  padded =
+    "\u{feff}batches, product ,week\r\n0,cola,W2\r\n 3, lime,W1\r\n1000000000,\"cola\",W1\r\n"
+  parsed = parse(Sheets { ..good(), firm: each(good_firm, padded) }, 0)
+  expect parsed.firm.map(row => (row.week, row.product, row.batches))
+    == [(1, 0, 0), (0, 1, 3), (0, 0, 1_000_000_000)]
+}
+
+test "firm.csv may have no rows" {
+  firm = each("week,product,batches", ",,\nweek,product,batches,,\n,,,,\n")
+  expect parse(Sheets { ..good(), firm }, 0) == Problem { ..parse(good(), 0), has_firm_file: true }
+  expect not parse(good(), 0).has_firm_file
+}
+
+test "firm.csv has just its three columns, even if it has no rows" {
+  expect with_firm("week,product,batches,note\n" + each("", "W1,cola,1,"))
+    == `firm.csv: the column "note" isn't one of week, product, batches`
+  expect with_firm("week,product\n" + each("", "W1,cola"))
+    == `firm.csv: there's no column for "batches"`
+  expect with_firm("week,product,batches,\nW1,cola,1,2")
+    == "firm.csv: line 2: column 4 has a value, but no heading"
+  expect with_firm("week,product,batches,week")
+    == "firm.csv: two columns have the same name, on line 1"
+  expect with_firm(each("", ",,\n")) == "firm.csv: the file is empty"
+}
+
+test "a firm row's week and product have to be known, and given once" {
+  header = "week,product,batches"
+  expect with_firm("{header}\nW3,cola,1") == `firm.csv: the week "W3" isn't in weeks.csv`
+  expect with_firm("{header}\nW1,Cola,0") == `firm.csv: the product "Cola" isn't in products.csv`
+  expect with_firm("{header}\nW1,cola,0\nW2,cola,1\nW1,cola,0")
+    == `firm.csv: "cola" is listed twice for "W1"`
+}
+
+test "firm batches are a whole number in range, and not blank" {
+  cell = each("", " ", "-1", "1.5", "x", "1000000001", "99999999999999999999")
+  expect with_firm("week,product,batches\nW1,cola,{cell}")
+    .starts_with(`firm.csv: line 2, column "batches": `)
 }

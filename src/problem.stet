@@ -31,8 +31,9 @@ pub data FirmRow { week: Size, product: Size, batches: Units }
 pub data Problem {
   products: List<Product>,
   weeks: List<Week>,
-  changeover_cost: Price,  // For each hour.
-  set_up_for: Size?,       // The product that the line last ran, or none if it starts clean.
+  changeover_cost: Price,       // For each hour.
+  set_up_for: Size?,            // The product that the line last ran, or none if it starts clean.
+  has_firm_file: Bool = false,  // It may have no rows.
   firm: List<FirmRow> = [],
   frozen_weeks: Size = 0,  // This many weeks at the start have only their firm runs, in row order.
 }
