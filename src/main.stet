@@ -2,6 +2,7 @@
 import cli
 import io
 import system
+import ./firm
 import ./input { Mistake, Sheet, Sheets }
 import ./planner
 import ./problem { Price, Problem }
@@ -10,21 +11,29 @@ import ./report
 type Effort = Int where 1 <= it <= 1_000_000_000
 
 // Plans a filling line's runs from products.csv, weeks.csv, demand.csv and changeovers.csv in
-// FOLDER. Prints the run list, the projected stock and any demand that will be late.
+// FOLDER, around any runs in its firm.csv. Prints the run list, the projected stock and any demand
+// that will be late.
 data Options {
   folder: cli.File,
   changeover_cost: Price,   // what an hour of changeover costs, in the same money as holding_cost
   set_up_for: Text?,        // the product that the line last ran, if it doesn't start clean
+  freeze_through: Text?,    // the last of the weeks that have only firm.csv's runs, in its order
   effort: Effort = 10_000,  // steps of search for each product and week
 }
 
 Options is cli.Cli {
   folder as "FOLDER",
   changeover_cost as "--changeover-cost COST",
-  set_up_for as "--set-up-for PRODUCT"
+  set_up_for as "--set-up-for PRODUCT",
+  freeze_through as "--freeze-through WEEK"
 }
 
 fn read_sheet(folder: Path, sheet: Sheet) -> Text { io.read_text("{folder}/{sheet.file}") }
+
+// A link to nothing is there too, so it's refused and not passed over.
+fn read_if_there(folder: Path, sheet: Sheet) -> Text? {
+  if io.exists("{folder}/{sheet.file}") { read_sheet(folder, sheet) } else { none }
+}
 
 fn read_problem(options: Options) -> Problem fails io.Error | Mistake {
   folder = options.folder.path()
@@ -33,6 +42,7 @@ fn read_problem(options: Options) -> Problem fails io.Error | Mistake {
     weeks: read_sheet(folder, :weeks),
     demand: read_sheet(folder, :demand),
     changeovers: read_sheet(folder, :changeovers),
+    firm: read_if_there(folder, :firm),
   }
 
   var parsed = input.parse(sheets, options.changeover_cost)
@@ -41,6 +51,17 @@ fn read_problem(options: Options) -> Problem fails io.Error | Mistake {
       else fail Mistake { sheet: :products, message: "there's no \"{name}\" for --set-up-for" }
   }
 
+  if options.freeze_through is some(name) {
+    if not parsed.has_firm_file {
+      fail Mistake { sheet: :firm, message: "there's no such file, and --freeze-through needs one" }
+    }
+
+    last = parsed.weeks.find_where(week => week.name == name)
+      else fail Mistake { sheet: :weeks, message: "there's no \"{name}\" for --freeze-through" }
+    parsed.frozen_weeks = last + 1
+  }
+
+  if firm.objection(parsed) is some(message) { fail Mistake { sheet: :firm, message } }
   parsed
 }
 

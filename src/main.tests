@@ -67,3 +67,34 @@ test "a reader that goes away ends the tool with 141" with scenarios {
     expect process.wait_for_exit(1m) == 141
   })
 }
+
+test "a firm.csv with no rows adds its column, and lets weeks be frozen idle" with scenarios {
+  with_files(() => {
+    write_file("in/firm.csv", "week,product,batches\n")
+    expect run_command("in --changeover-cost 80").stdout
+      .contains("start  end  firm\nW1    cola           1    100           0      0   60    no\n")
+    expect run_command("in --changeover-cost 80 --freeze-through W1").stdout.contains("No runs.\n")
+  })
+}
+
+test "--freeze-through needs a firm.csv, and a week of the plan" with scenarios {
+  with_files(() => {
+    expect run_command("in --changeover-cost 80 --freeze-through W1")
+      == refusal("firm.csv: there's no such file, and --freeze-through needs one")
+
+    write_file("in/firm.csv", "week,product,batches\n")
+    expect run_command("in --changeover-cost 80 --freeze-through W2")
+      == refusal(`weeks.csv: there's no "W2" for --freeze-through`)
+  })
+}
+
+test "firm runs are judged from --set-up-for" with scenarios {
+  with_files(() => {
+    write_file("in/firm.csv", "week,product,batches\nW1,lime,1\n")
+    expect run_command("in --changeover-cost 80").exit_code == 0
+    expect run_command("in --changeover-cost 80 --set-up-for cola") == refusal(
+      `firm.csv: the firm runs in "W1" don't fit in the order of their rows: `
+        + "minutes needed 210, available 200"
+    )
+  })
+}

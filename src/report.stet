@@ -41,7 +41,16 @@ fn run_list(plan: Plan) -> Text {
     rows.push(names + numbers.map(number => number.with_commas()))
   }
 
-  runs = if plan.slots.is_empty() { "No runs.\n" } else { columns(rows, 2, 7) }
+  if plan.problem.has_firm_file {
+    rows[0].push("firm")
+    for at, slot in plan.slots {
+      rows[at + 1].push(
+        if plan.problem.is_firm(slot.run.product, slot.run.week) { "yes" } else { "no" }
+      )
+    }
+  }
+
+  runs = if plan.slots.is_empty() { "No runs.\n" } else { columns(rows, 2, rows[0].size) }
   "RUN LIST (times are line minutes from the start of the week)\n{runs}\n{line_time(plan)}"
 }
 

@@ -1,5 +1,6 @@
 #!/bin/sh
-# Runs the built program, $PROGRAM, on the small example and on a folder that isn't there.
+# Runs the built program, $PROGRAM, on the small example, on a folder that isn't there, and on a
+# firm.csv that can't be read.
 set -eu
 examples=$(dirname "$0")/../examples
 
@@ -11,3 +12,24 @@ code=0
 test "$code" = 2
 test ! -s out
 grep -q 'no such file or folder' err
+
+expect_firm_is_refused() {
+  code=0
+  "$PROGRAM" line --changeover-cost 120 > out 2> err || code=$?
+  test "$code" = 2
+  test ! -s out
+  grep -q 'firm.csv' err
+  rm -r line/firm.csv
+}
+
+mkdir line
+cp "$examples"/small/*.csv line
+mkdir line/firm.csv
+expect_firm_is_refused
+printf 'week,product,batches\n\377' > line/firm.csv
+expect_firm_is_refused
+ln -s nowhere.csv line/firm.csv
+expect_firm_is_refused
+echo 'week,product,batches' > outside.csv
+ln -s ../outside.csv line/firm.csv
+expect_firm_is_refused
