@@ -98,3 +98,285 @@ test "firm runs are judged from --set-up-for" with scenarios {
     )
   })
 }
+
+// Runs a scene on a line with firm runs. Each product fills a batch of 100 in an hour, and `lives`
+// has its name and its shelf life.
+fn with_firm_line(
+  lives: [(Text, Int)],
+  weeks: Str,
+  demand: Str,
+  changeovers: Str,
+  firm_rows: Str,
+  scene: fn(),
+) {
+  rows = lives.map(((name, life)) => "{name},100,100,{life},0.1,0\n").join("")
+  with_files(() => {
+    write_file("in/products.csv", "{products.lines()[0]}\n{rows}")
+    write_file("in/weeks.csv", "week,minutes\n{weeks}")
+    write_file("in/demand.csv", demand)
+    write_file("in/changeovers.csv", changeovers)
+    write_file("in/firm.csv", "week,product,batches\n{firm_rows}")
+    scene()
+  })
+}
+
+test "firm runs are kept, put in the best order, and planned around" with scenarios {
+  lives: List<(Text, Int)> = [("water", 26), ("cola", 26), ("milk", 3)]
+  weeks = "W1,600\nW2,600\n"
+  demand = "product,W1,W2\nwater,100,0\ncola,0,100\nmilk,100,200\n"
+  changeovers = "from,water,cola,milk\nwater,,10,40\ncola,50,,20\nmilk,120,90,\n"
+  rows = "W1,milk,2\nW1,water,1\nW2,cola,0\n"
+  stdout = """
+    RUN LIST (times are line minutes from the start of the week)
+    week  product  batches  units  changeover  start  end  firm
+    W1    water          1    100           0      0   60   yes
+    W1    cola           1    100          10     70  130    no
+    W1    milk           2    200          20    150  270   yes
+    W2    milk           1    100           0      0   60    no
+
+    LINE TIME (minutes)
+    week  runs  filling  changeover  idle  available
+    W1       3      240          30   330        600
+    W2       1       60           0   540        600
+
+    PROJECTED STOCK (units)
+    product  week  opening  made  shipped  closing  demand  overdue
+    water    W1          0   100      100        0     100        0
+    water    W2          0     0        0        0       0        0
+    cola     W1          0   100        0      100       0        0
+    cola     W2        100     0      100        0     100        0
+    milk     W1          0   200      100      100     100        0
+    milk     W2        100   100      200        0     200        0
+
+    LATE DEMAND
+    None.
+
+    TOTALS
+    runs                    4
+    late unit-weeks         0
+    changeover minutes     30
+    changeover cost     30.00
+    holding cost        20.00
+    total cost          50.00
+
+    """
+
+  with_firm_line(lives, weeks, demand, changeovers, rows, () => {
+    expect run_command("in --changeover-cost 60") == CommandResult { exit_code: 0, stdout }
+  })
+}
+
+test "a frozen week has just its firm runs in row order, even if an order is late" with scenarios {
+  lives: List<(Text, Int)> = [("water", 26), ("cola", 26), ("milk", 3)]
+  weeks = "W1,600\nW2,600\n"
+  demand = "product,W1,W2\nwater,100,100\ncola,100,0\nmilk,100,0\n"
+  changeovers = "from,water,cola,milk\nwater,,10,40\ncola,50,,20\nmilk,120,90,\n"
+  rows = "W1,milk,1\nW2,water,1\nW1,water,1\n"
+  stdout = """
+    RUN LIST (times are line minutes from the start of the week)
+    week  product  batches  units  changeover  start  end  firm
+    W1    milk           1    100          20     20   80   yes
+    W1    water          1    100         120    200  260   yes
+    W2    water          1    100           0      0   60   yes
+    W2    cola           1    100          10     70  130    no
+
+    LINE TIME (minutes)
+    week  runs  filling  changeover  idle  available
+    W1       2      120         140   340        600
+    W2       2      120          10   470        600
+
+    PROJECTED STOCK (units)
+    product  week  opening  made  shipped  closing  demand  overdue
+    water    W1          0   100      100        0     100        0
+    water    W2          0   100      100        0     100        0
+    cola     W1          0     0        0        0     100      100
+    cola     W2          0   100      100        0       0        0
+    milk     W1          0   100      100        0     100        0
+    milk     W2          0     0        0        0       0        0
+
+    LATE DEMAND
+    due  product  ordered  late  ships
+    W1   cola         100   100  100 in W2
+
+    TOTALS
+    runs                     4
+    late unit-weeks        100
+    changeover minutes     150
+    changeover cost     150.00
+    holding cost          0.00
+    total cost          150.00
+
+    """
+
+  with_firm_line(lives, weeks, demand, changeovers, rows, () => {
+    expect run_command("in --changeover-cost 60 --set-up-for cola --freeze-through W1")
+      == CommandResult { exit_code: 0, stdout }
+  })
+}
+
+test "an early order gets its batch, unless that would leave a firm run to expire" with scenarios {
+  lives: List<(Text, Int)> = [("cola", 26), ("milk", 2)]
+  weeks = "W1,600\nW2,600\nW3,600\n"
+  demand = "product,W1,W2,W3\ncola,100,100,0\nmilk,100,100,0\n"
+  changeovers = "from,cola,milk\ncola,,20\nmilk,90,\n"
+  rows = "W2,milk,2\nW2,cola,2\n"
+  stdout = """
+    RUN LIST (times are line minutes from the start of the week)
+    week  product  batches  units  changeover  start  end  firm
+    W1    cola           1    100           0      0   60    no
+    W2    cola           2    200           0      0  120   yes
+    W2    milk           2    200          20    140  260   yes
+
+    LINE TIME (minutes)
+    week  runs  filling  changeover  idle  available
+    W1       1       60           0   540        600
+    W2       2      240          20   340        600
+    W3       0        0           0   600        600
+
+    PROJECTED STOCK (units)
+    product  week  opening  made  shipped  closing  demand  overdue
+    cola     W1          0   100      100        0     100        0
+    cola     W2          0   200      100      100     100        0
+    cola     W3        100     0        0      100       0        0
+    milk     W1          0     0        0        0     100      100
+    milk     W2          0   200      200        0     100        0
+    milk     W3          0     0        0        0       0        0
+
+    LATE DEMAND
+    due  product  ordered  late  ships
+    W1   milk         100   100  100 in W2
+
+    TOTALS
+    runs                    3
+    late unit-weeks       100
+    changeover minutes     20
+    changeover cost     20.00
+    holding cost        20.00
+    total cost          40.00
+
+    """
+
+  with_firm_line(lives, weeks, demand, changeovers, rows, () => {
+    expect run_command("in --changeover-cost 60") == CommandResult { exit_code: 0, stdout }
+  })
+}
+
+test "each firm run's leftovers get a warning" with scenarios {
+  lives: List<(Text, Int)> = [("milk", 4)]
+  weeks = "W1,600\nW2,600\nW3,600\nW4,600\n"
+  demand = "product,W1,W2,W3,W4\nmilk,0,50,50,50\n"
+  changeovers = "from,milk\nmilk,\n"
+  rows = "W4,milk,1\nW2,milk,2\nW3,milk,1\n"
+  stdout = """
+    RUN LIST (times are line minutes from the start of the week)
+    week  product  batches  units  changeover  start  end  firm
+    W2    milk           2    200           0      0  120   yes
+    W3    milk           1    100           0      0   60   yes
+    W4    milk           1    100           0      0   60   yes
+
+    LINE TIME (minutes)
+    week  runs  filling  changeover  idle  available
+    W1       0        0           0   600        600
+    W2       1      120           0   480        600
+    W3       1       60           0   540        600
+    W4       1       60           0   540        600
+
+    PROJECTED STOCK (units)
+    product  week  opening  made  shipped  closing  demand  overdue
+    milk     W1          0     0        0        0       0        0
+    milk     W2          0   200       50      150      50        0
+    milk     W3        150   100       50      200      50        0
+    milk     W4        200   100       50      250      50        0
+    Warning: the plan ends with 50 of milk made in W2, and at its average demand 13 would expire.
+    Warning: the plan ends with 100 of milk made in W3, and at its average demand 62 would expire.
+    Warning: the plan ends with 100 of milk made in W4, and at its average demand 63 would expire.
+
+    LATE DEMAND
+    None.
+
+    TOTALS
+    runs                    3
+    late unit-weeks         0
+    changeover minutes      0
+    changeover cost      0.00
+    holding cost        60.00
+    total cost          60.00
+
+    """
+
+  with_firm_line(lives, weeks, demand, changeovers, rows, () => {
+    expect run_command("in --changeover-cost 60") == CommandResult { exit_code: 0, stdout }
+  })
+}
+
+test "every week may be frozen, and firm runs may fill one to the minute" with scenarios {
+  lives: List<(Text, Int)> = [("cola", 26), ("milk", 2)]
+  weeks = "W1,600\nW2,0\nW3,210\n"
+  demand = "product,W1,W2,W3\ncola,0,0,200\nmilk,100,0,0\n"
+  changeovers = "from,cola,milk\ncola,,20\nmilk,90,\n"
+  rows = "W1,milk,1\nW3,cola,2\n"
+  stdout = """
+    RUN LIST (times are line minutes from the start of the week)
+    week  product  batches  units  changeover  start  end  firm
+    W1    milk           1    100           0      0   60   yes
+    W3    cola           2    200          90     90  210   yes
+
+    LINE TIME (minutes)
+    week  runs  filling  changeover  idle  available
+    W1       1       60           0   540        600
+    W2       0        0           0     0          0
+    W3       1      120          90     0        210
+
+    PROJECTED STOCK (units)
+    product  week  opening  made  shipped  closing  demand  overdue
+    cola     W1          0     0        0        0       0        0
+    cola     W2          0     0        0        0       0        0
+    cola     W3          0   200      200        0     200        0
+    milk     W1          0   100      100        0     100        0
+    milk     W2          0     0        0        0       0        0
+    milk     W3          0     0        0        0       0        0
+
+    LATE DEMAND
+    None.
+
+    TOTALS
+    runs                    2
+    late unit-weeks         0
+    changeover minutes     90
+    changeover cost     90.00
+    holding cost         0.00
+    total cost          90.00
+
+    """
+
+  with_firm_line(lives, weeks, demand, changeovers, rows, () => {
+    expect run_command("in --changeover-cost 60 --freeze-through W3")
+      == CommandResult { exit_code: 0, stdout }
+  })
+}
+
+test "firm runs that are a minute too long are refused" with scenarios {
+  lives: List<(Text, Int)> = [("cola", 26), ("milk", 2)]
+  weeks = "W1,600\nW2,0\nW3,209\n"
+  demand = "product,W1,W2,W3\ncola,0,0,200\nmilk,100,0,0\n"
+  changeovers = "from,cola,milk\ncola,,20\nmilk,90,\n"
+  rows = "W1,milk,1\nW3,cola,2\n"
+  with_firm_line(lives, weeks, demand, changeovers, rows, () => {
+    expect run_command("in --changeover-cost 60") == refusal(
+      `firm.csv: the firm runs in "W3" don't fit in the order of their rows: `
+        + "minutes needed 210, available 209"
+    )
+  })
+}
+
+test "a firm run that would partly expire is refused" with scenarios {
+  lives: List<(Text, Int)> = [("cola", 26), ("milk", 2)]
+  weeks = "W1,600\nW2,600\nW3,600\n"
+  demand = "product,W1,W2,W3\ncola,100,100,0\nmilk,100,100,0\n"
+  changeovers = "from,cola,milk\ncola,,20\nmilk,90,\n"
+  rows = "W2,milk,3\n"
+  with_firm_line(lives, weeks, demand, changeovers, rows, () => {
+    expect run_command("in --changeover-cost 60")
+      == refusal(`firm.csv: the firm run of "milk" in "W2" would partly expire before it ships`)
+  })
+}
