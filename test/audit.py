@@ -1,6 +1,7 @@
 """Checks a printed plan against the CSV files, from the spec's words and without the program's code."""
 import csv
 import math
+import os
 import re
 from collections import Counter, deque, namedtuple
 from fractions import Fraction
@@ -9,10 +10,24 @@ from itertools import zip_longest
 Run = namedtuple("Run", "week product batches units changeover start end")
 
 
+class Expired(AssertionError):
+    def __init__(self, product, made_in):
+        super().__init__(f"the {product} that's made in {made_in} expires")
+        self.made_in = made_in
+
+
 def read_table(folder, name):
     with open(f"{folder}/{name}.csv", newline="") as file:
         reader = csv.DictReader(file)
         return {row[reader.fieldnames[0]]: row for row in reader}
+
+
+def read_firm(folder):
+    """Returns the batches for each week and product, in row order, or None if there's no file."""
+    if not os.path.exists(f"{folder}/firm.csv"):
+        return None
+    with open(f"{folder}/firm.csv", newline="") as file:
+        return {(row["week"], row["product"]): int(row["batches"]) for row in csv.DictReader(file)}
 
 
 def cells(line):
@@ -38,7 +53,7 @@ def filling_minutes(product, units):
     return math.ceil(units * 60 / Fraction(product["units_per_hour"]))
 
 
-def audit_runs(block, products, weeks, changeovers, set_up_for):
+def audit_runs(block, products, weeks, changeovers, set_up_for, firm):
     """Takes only each run's week, product and batches on trust. Returns the runs."""
     runs, used, previous = [], Counter(), set_up_for
     for week, name, count, *_ in map(cells, block.split("\n")[2:]):
@@ -55,8 +70,19 @@ def audit_runs(block, products, weeks, changeovers, set_up_for):
     assert order == sorted(order)
     assert len({(run.week, run.product) for run in runs}) == len(runs), "two runs in a week"
     rows = [list(Run._fields), *(row(*run) for run in runs)] if runs else [["No runs."]]
+    if runs and firm is not None:
+        marks = ["yes" if (run.week, run.product) in firm else "no" for run in runs]
+        rows = [[*shown, mark] for shown, mark in zip(rows, ["firm", *marks])]
     expect_section(block, "RUN LIST (times are line minutes from the start of the week)", rows)
     return runs
+
+
+def audit_firm(runs, firm, frozen_weeks):
+    made = {(run.week, run.product): run.batches for run in runs}
+    assert all(made.get(key, 0) == batches for key, batches in firm.items()), "a firm row changed"
+    for week in frozen_weeks:
+        wanted = [name for (at, name), batches in firm.items() if at == week and batches]
+        assert [run.product for run in runs if run.week == week] == wanted, f"{week} changed"
 
 
 def audit_line_time(block, weeks, runs):
@@ -95,17 +121,31 @@ def ship(product, weeks, demand, made):
                     queue.popleft()
         while lots and lots[0][1] == at + 1:
             units, _, source = lots.popleft()
-            assert units == 0 or source == "opening", f"{name} expires after {week}"
+            if units and source == "run":
+                raise Expired(name, made_in=list(weeks)[at + 1 - life])
         closing = opening + made[name, week] - shipped
         overdue = sum(units for units, _ in orders)
         stock.append([opening, made[name, week], shipped, closing, demand[week], overdue])
 
     left = [(units, expiry) for units, expiry, source in lots if units and source == "run"]
-    assert sum(units for units, _ in left) < int(product["batch_size"])
     for units, due in orders:
         if units:
             late.setdefault(due, Counter())["not in this plan"] += units
     return stock, late, left
+
+
+def audit_added_runs(product, weeks, demand, made, firm):
+    """Ships again with a batch fewer in each run that isn't firm, which has to be later."""
+    name, size = product["product"], int(product["batch_size"])
+
+    def lateness(units):
+        return sum(numbers[5] for numbers in ship(product, weeks, demand, units)[0])
+
+    own = Counter({(name, week): made[name, week] for week in weeks})
+    for week in weeks:
+        if own[name, week] and (week, name) not in firm:
+            fewer = own - Counter({(name, week): size})
+            assert lateness(fewer) > lateness(own), f"{name} has a spare batch in {week}"
 
 
 def stock_warnings(product, weeks, demand):
@@ -120,11 +160,12 @@ def stock_warnings(product, weeks, demand):
 
 
 def leftover_warnings(product, weeks, demand, lots):
-    """Goes on selling each lot that's left at the average demand, until it expires."""
-    average = Fraction(sum(demand.values()), len(weeks))
+    """Goes on selling each lot that's left at the average demand, oldest first, until it expires."""
+    average, sold = Fraction(sum(demand.values()), len(weeks)), 0
     for units, expiry in lots:
         made_in = weeks[expiry - int(product["shelf_life_weeks"])]
-        unsold = math.ceil(units - average * (expiry - len(weeks)))
+        unsold = max(math.ceil(sold + units - average * (expiry - len(weeks))), 0)
+        sold += units - unsold
         if unsold > 0:
             yield (
                 f"the plan ends with {units:,} of {product['product']} made in {made_in}, "
@@ -167,13 +208,43 @@ def audit_totals(block, runs, lateness, hourly_cost, holding):
     return Fraction(sum(cents), 100)
 
 
-def audit(folder, hourly_cost, set_up_for, report):
+def firm_refusal(folder, set_up_for):
+    """Returns what the program should say against the firm runs, or None if they get a plan."""
+    products, weeks, demand, changeovers = (
+        read_table(folder, name) for name in ("products", "weeks", "demand", "changeovers")
+    )
+    firm, made, previous = read_firm(folder), Counter(), set_up_for
+    for week, limits in weeks.items():
+        needed = 0
+        for name in (name for (at, name), batches in firm.items() if at == week and batches):
+            made[name, week] = firm[week, name] * int(products[name]["batch_size"])
+            needed += 0 if previous in (None, name) else int(changeovers[previous][name])
+            needed += filling_minutes(products[name], made[name, week])
+            previous = name
+        if needed > int(limits["minutes"]):
+            return (
+                f'the firm runs in "{week}" don\'t fit in the order of their rows: '
+                f"minutes needed {needed}, available {limits['minutes']}"
+            )
+
+    for name, product in products.items():
+        try:
+            ship(product, weeks, {week: int(demand[name][week] or 0) for week in weeks}, made)
+        except Expired as expired:
+            return f'the firm run of "{name}" in "{expired.made_in}" would partly expire before it ships'
+    return None
+
+
+def audit(folder, hourly_cost, set_up_for, report, freeze_through=None):
     """Checks every line of the report. Returns the plan's lateness and its cost."""
     products, weeks, demand, changeovers = (
         read_table(folder, name) for name in ("products", "weeks", "demand", "changeovers")
     )
     run_list, line_time, projected, late_list, totals = report.removesuffix("\n").split("\n\n")
-    runs = audit_runs(run_list, products, weeks, changeovers, set_up_for)
+    firm = read_firm(folder)
+    runs = audit_runs(run_list, products, weeks, changeovers, set_up_for, firm)
+    frozen_count = list(weeks).index(freeze_through) + 1 if freeze_through else 0
+    audit_firm(runs, firm or {}, list(weeks)[:frozen_count])
     audit_line_time(line_time, weeks, runs)
 
     made = Counter({(run.product, run.week): run.units for run in runs})
@@ -183,6 +254,8 @@ def audit(folder, hourly_cost, set_up_for, report):
     for name, product in products.items():
         ordered = {week: int(demand[name][week] or 0) for week in weeks}
         stock, late, left = ship(product, weeks, ordered, made)
+        audit_added_runs(product, weeks, ordered, made, firm or {})
+        assert firm or sum(units for units, _ in left) < int(product["batch_size"])
         stock_rows += [row(name, week, *numbers) for week, numbers in zip(weeks, stock)]
         holding += Fraction(product["holding_cost"]) * sum(numbers[3] for numbers in stock)
         lateness += sum(numbers[5] for numbers in stock)

@@ -27,15 +27,21 @@ def add_unordered_product(folder, name, batch_size, holding_cost, changeover):
         write_table(folder, table, rows[0], rows[1:])
 
 
-def run(folder, hourly_cost, *options, set_up_for=None):
-    """Returns what the program prints."""
-    command = [os.environ["PROGRAM"], folder, "--changeover-cost", str(hourly_cost), *options]
+def command(folder, hourly_cost, *options, set_up_for=None, freeze_through=None):
+    words = [os.environ["PROGRAM"], folder, "--changeover-cost", str(hourly_cost), *options]
     if set_up_for:
-        command += ["--set-up-for", set_up_for]
-    return subprocess.check_output(command, text=True)
+        words += ["--set-up-for", set_up_for]
+    if freeze_through:
+        words += ["--freeze-through", freeze_through]
+    return words
 
 
-def plan(folder, hourly_cost, *options, set_up_for=None):
+def run(folder, hourly_cost, *options, **names):
+    """Returns what the program prints."""
+    return subprocess.check_output(command(folder, hourly_cost, *options, **names), text=True)
+
+
+def plan(folder, hourly_cost, *options, set_up_for=None, freeze_through=None):
     """Returns the audited plan's lateness and its cost."""
-    report = run(folder, hourly_cost, *options, set_up_for=set_up_for)
-    return audit(folder, hourly_cost, set_up_for, report)
+    report = run(folder, hourly_cost, *options, set_up_for=set_up_for, freeze_through=freeze_through)
+    return audit(folder, hourly_cost, set_up_for, report, freeze_through)

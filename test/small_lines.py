@@ -1,11 +1,12 @@
 #!/usr/bin/env python3
 """Audits the built program's plans for many small lines, whose odd numbers often meet at a limit."""
 import random
+import subprocess
 import sys
 
 sys.dont_write_bytecode = True
-from audit import audit
-from harness import run, write_table
+from audit import audit, firm_refusal
+from harness import command, read_rows, run, write_table
 
 COLUMNS = (
     "product units_per_hour batch_size shelf_life_weeks holding_cost opening_stock opening_weeks_left"
@@ -34,6 +35,16 @@ def write_line(folder, rng):
     return names
 
 
+def write_firm(folder, rng, names):
+    """Writes a few firm rows, in any order. Returns a week to freeze through, or None."""
+    weeks = [row[0] for row in read_rows(folder, "weeks")[1:]]
+    pairs = [(week, name) for week in weeks for name in names]
+    chosen = rng.sample(pairs, min(rng.randint(0, 5), len(pairs)))
+    rows = [[*pair, rng.choice([0, 1, 1, 2, 3])] for pair in chosen]
+    write_table(folder, "firm", ["week", "product", "batches"], rows)
+    return rng.choice([None, rng.choice(weeks)])
+
+
 def damaged_copies(report):
     """Yields the report with each line left out, each line repeated and each digit changed."""
     lines = report.splitlines(keepends=True)
@@ -45,10 +56,10 @@ def damaged_copies(report):
             yield f"{report[:at]}{(int(char) + 1) % 10}{report[at + 1:]}"
 
 
-def expect_damage_is_noticed(hourly_cost, set_up_for, report):
+def expect_damage_is_noticed(hourly_cost, set_up_for, report, freeze_through):
     for damaged in damaged_copies(report):
         try:
-            audit("line", hourly_cost, set_up_for, damaged)
+            audit("line", hourly_cost, set_up_for, damaged, freeze_through)
         except (AssertionError, KeyError, ValueError):  # The last two are for what it can't read.
             continue
         sys.exit(f"the audit passed this damaged report:\n{damaged}")
@@ -65,21 +76,36 @@ unseen = {
     "at its average demand",
     "can't be made by then",
     "no week has that many",
+    "   yes\n",
+    "    no\n",
+    "don't fit",
+    "would partly expire",
 }
 
-for seed in range(500):
+# The first 500 lines have no firm.csv.
+for seed in range(2000):
     rng = random.Random(seed)
-    set_up_for = rng.choice([None, *write_line("line", rng)])
+    names = write_line("line", rng)
+    set_up_for = rng.choice([None, *names])
     hourly_cost = rng.choice([0, 25, 100])
-    report = run("line", hourly_cost, "--effort", "50", set_up_for=set_up_for)
+    freeze_through = write_firm("line", rng, names) if seed >= 500 else None
+    options = {"set_up_for": set_up_for, "freeze_through": freeze_through}
+    if seed >= 500 and (reason := firm_refusal("line", set_up_for)):
+        refused = subprocess.run(command("line", hourly_cost, **options), capture_output=True, text=True)
+        outcome = refused.returncode, refused.stdout, refused.stderr
+        assert outcome == (2, "", f"run-planner: firm.csv: {reason}\n"), (seed, outcome)
+        unseen -= {phrase for phrase in unseen if phrase in reason}
+        continue
+
+    report = run("line", hourly_cost, "--effort", "50", **options)
     try:
-        audit("line", hourly_cost, set_up_for, report)
+        audit("line", hourly_cost, set_up_for, report, freeze_through)
     except AssertionError:
         print(f"seed {seed}:\n{report}", file=sys.stderr)
         raise
 
     if shown := {phrase for phrase in unseen if phrase in report}:
         unseen -= shown
-        expect_damage_is_noticed(hourly_cost, set_up_for, report)
+        expect_damage_is_noticed(hourly_cost, set_up_for, report, freeze_through)
 
 assert not unseen, unseen
