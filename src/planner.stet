@@ -10,7 +10,10 @@ import ./search
 // the machine, so the same input always gives the same plan.
 const searches: List<(u64, F64?)> = [(1, none), (2, 1.0), (3, 2.0), (4, 6.0)]
 
-// Each search takes `effort` steps for each product, and each week that isn't frozen.
+// Between firm runs from an earlier plan, a weight of 1 was on time far more often than one of 6.
+const firm_searches: List<(u64, F64?)> = [(1, none), (2, 1.0), (3, 2.0), (4, 1.0)]
+
+// Each search takes about `effort` steps for each product, and each week that isn't frozen.
 pub fn solve(problem: Problem, effort: Size) -> Plan {
   claim result.problem == problem
   claim if from_scratch(with_free_cleaning(problem), effort) returns limit {
@@ -54,8 +57,8 @@ fn from_scratch(problem: Problem, effort: Size) -> Plan {
 
 fn improve(problem: Problem, draft: Draft, effort: Size) -> Plan {
   steps = effort * problem.products.size * (problem.weeks.size - problem.frozen_weeks)
-  found =
-    parallel.map(searches, ((seed, weight)) => search.improve(copy draft, seed, weight, steps))
+  chosen = if problem.firm.is_empty() { searches } else { firm_searches }
+  found = parallel.map(chosen, ((seed, weight)) => search.improve(copy draft, seed, weight, steps))
   best = found.min_by(each => each.rank) else panic("there's at least one search")
   Plan(problem, best.runs) catch broken { panic("the planner broke a rule: {broken}") }
 }

@@ -28,11 +28,40 @@ data Stage {
 pub fn improve(take draft: Draft, seed: u64, late_weight: F64?, steps: Size) -> Found {
   var rng = random.new(seed)
   var best = Found { rank: rank(draft), runs: draft.runs() }
-  for stage in [exploring(draft.problem, late_weight), settling(draft.problem)] {
-    anneal(edit draft, edit best, edit rng, stage, steps.ceil_div(2))
+  half = steps.ceil_div(2)
+  anneal(edit draft, edit best, edit rng, exploring(draft.problem, late_weight), half)
+  spent = if draft.problem.firm.is_empty() {
+    0
+  } else {
+    make_room(edit draft, edit best, edit rng, half)
   }
 
+  anneal(edit draft, edit best, edit rng, settling(draft.problem), half - spent / 2)
   best
+}
+
+// Firm runs from an earlier plan can leave the other weeks only just enough time. The stock that's
+// held to save on cleaning then crowds out the last few orders. So while the draft is late, this
+// searches as if cleaning were free. Returns how many of the steps it took.
+fn make_room(edit draft: Draft, edit best: Found, edit rng: Rng, steps: Size) -> Size {
+  temperature = 0.15 * typical_saving(draft.problem, 0.0)
+  stage = Stage {
+    minute_price: 0.0,
+    late_price: none,
+    first_temperature: temperature,
+    last_temperature: temperature,
+  }
+
+  // The cost drifts up meanwhile, so the draft only follows the trial when that gets less late.
+  var trial = copy draft, spent = 0
+  while spent < steps and draft.score().lateness > 0 {
+    round = min(steps.ceil_div(50), steps - spent)
+    anneal(edit trial, edit best, edit rng, stage, round)
+    spent += round
+    if trial.score().lateness < draft.score().lateness { draft = copy trial }
+  }
+
+  spent
 }
 
 fn anneal(edit draft: Draft, edit best: Found, edit rng: Rng, stage: Stage, steps: Size) {

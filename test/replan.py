@@ -1,0 +1,44 @@
+#!/usr/bin/env python3
+"""Plans a line, makes some of its runs firm, and audits the plan that's made around them."""
+import os
+import resource
+import shutil
+import sys
+
+sys.dont_write_bytecode = True
+from audit import audit, cells
+from harness import plan, run, write_table
+
+EXAMPLES = os.path.join(os.path.dirname(os.path.abspath(__file__)), "..", "examples")
+
+
+def make_firm(folder, report, weeks):
+    runs = [cells(line) for line in report.split("\n\n")[0].split("\n")[2:]]
+    rows = [[week, name, batches.replace(",", "")] for week, name, batches, *_ in runs if week in weeks]
+    write_table(folder, "firm", ["week", "product", "batches"], rows)
+
+
+def processor_time():
+    """Unlike the clock, this doesn't count the time that other programs take."""
+    return resource.getrusage(resource.RUSAGE_CHILDREN).ru_utime
+
+
+shutil.copytree(f"{EXAMPLES}/drinks", "line")
+report = run("line", 150, set_up_for="milk-whole")
+first_time = processor_time()
+_, first_cost = audit("line", 150, "milk-whole", report)
+
+# The first two weeks leave the next six with only just enough time. If the search came out late
+# and had to start again with free cleaning, it would take over twice as long.
+make_firm("line", report, ["W02", "W03"])
+lateness, cost = plan("line", 150, set_up_for="milk-whole", freeze_through="W03")
+assert lateness == 0 and cost * 100 <= first_cost * 105, (lateness, float(cost), float(first_cost))
+assert processor_time() - first_time < 1.7 * first_time, (first_time, processor_time())
+
+# With every run firm and every week frozen, the plan is the first one.
+make_firm("line", report, [f"W{i:02}" for i in range(2, 15)])
+assert plan("line", 150, set_up_for="milk-whole", freeze_through="W14") == (0, first_cost)
+
+# Unless their weeks are frozen, the runs may be put in a better order.
+lateness, cost = plan("line", 150, "--effort", "500", set_up_for="milk-whole")
+assert lateness == 0 and cost <= first_cost, (lateness, float(cost))
