@@ -108,12 +108,14 @@ spec fn keeps_firm_rows(problem: Problem, slots: [Slot]) -> Bool {
   }
 }
 
-// A frozen week runs just the products that have firm runs in it, in the order of their rows.
 spec fn keeps_frozen_weeks(problem: Problem, slots: [Slot]) -> Bool {
-  every week in 0..problem.frozen_weeks {
-    slots.filter(slot => slot.run.week == week).map(slot => slot.run.product)
-      == problem.firm.filter(row => row.week == week and row.batches > 0).map(row => row.product)
-  }
+  every week in 0..problem.frozen_weeks { follows_rows(problem, slots, week) }
+}
+
+// The week runs just the products that have firm runs in it, in the order of their rows.
+spec fn follows_rows(problem: Problem, slots: [Slot], week: Int) -> Bool {
+  slots.filter(slot => slot.run.week == week).map(slot => slot.run.product)
+    == problem.firm.filter(row => row.week == week and row.batches > 0).map(row => row.product)
 }
 
 spec fn is_made_of(slots: [Slot], runs: [Run]) -> Bool {
@@ -227,7 +229,9 @@ fn check_frozen_weeks(problem: Problem, slots: [Slot]) fails Violation {
 
   for week in 0..problem.frozen_weeks {
     sequence = slots.filter(slot => slot.run.week == week).map(slot => slot.run.product)
-    if sequence != problem.firm_runs(week).map(row => row.product) { fail Violation.frozen_changed }
+    rows = problem.firm_runs(week).map(row => row.product)
+    prove (sequence == rows) == follows_rows(problem, slots, week)
+    if sequence != rows { fail Violation.frozen_changed }
   }
 }
 

@@ -175,3 +175,68 @@ pub fn has_spare_batch(product: Product, stock: [StockWeek], week: Size) -> Bool
 
   true
 }
+
+// This is what a needed batch means to the planner: without it, there are more late unit-weeks.
+pub proof fn a_batch_fewer_is_later(
+  product: Product,
+  stock: [StockWeek],
+  fewer: [StockWeek],
+  week: Size,
+) {
+  require has_a_batch_fewer(product, stock, fewer, week), needs_every_batch(product, stock, week)
+  claim fewer.sum(now => now.overdue) > stock.sum(now => now.overdue)
+
+  later_so_far(product, stock, fewer, week, stock.size)
+}
+
+// Both are projections for the whole plan, and `fewer` makes one batch fewer in this week.
+spec fn has_a_batch_fewer(
+  product: Product,
+  stock: [StockWeek],
+  fewer: [StockWeek],
+  week: Size,
+) -> Bool {
+  stock.size == product.demand.size
+    and fewer.size == stock.size
+    and is_projection(product, stock)
+    and is_projection(product, fewer)
+    and every at in 0..stock.size {
+      fewer[at].made == stock[at].made - (if at == week { product.batch_size } else { 0 })
+    }
+}
+
+proof fn later_so_far(
+  product: Product,
+  stock: [StockWeek],
+  fewer: [StockWeek],
+  week: Size,
+  count: Int,
+) {
+  require has_a_batch_fewer(product, stock, fewer, week), 0 <= count <= stock.size
+  claim fewer[..count].sum(now => now.made)
+    == stock[..count].sum(now => now.made) - (if week < count { product.batch_size } else { 0 })
+  claim fewer[..count].sum(now => now.overdue) >= stock[..count].sum(now => now.overdue)
+  claim if any later in week..count { is_short_without_batch(product, stock, later) } {
+    fewer[..count].sum(now => now.overdue) > stock[..count].sum(now => now.overdue)
+  }
+
+  if count > 0 {
+    later_so_far(product, stock, fewer, week, count - 1)
+    overdue_is_shortfall(product, stock, count)
+    overdue_is_shortfall(product, fewer, count)
+  }
+}
+
+proof fn overdue_is_shortfall(product: Product, stock: [StockWeek], count: Int) {
+  require is_projection(product, stock), 1 <= count <= stock.size <= product.demand.size
+  claim stock[count - 1].overdue == max(
+    product.demand[..count].sum()
+      - met_from_opening(product, count)
+      - stock[..count].sum(now => now.made),
+    0,
+  )
+
+  totals_balance(product, stock, count)
+  demand_balances(product, stock, count)
+  opening_stock_goes_first(product, stock, count)
+}
