@@ -55,7 +55,7 @@ pub fn Draft.new(problem: Problem) -> Draft {
       schedule.filling += problem.products[row.product].run_minutes(row.batches)
     }
 
-    draft.recount_cleaning(week)
+    draft.update_cleaning(week)
   }
 
   draft.keep()
@@ -99,10 +99,13 @@ pub fn Draft.shortfall(self, product: Size, week: Size) -> Int {
   @needs[product][week].batches - @state.made[product][week]
 }
 
+// Returns whether a firm row or a frozen week keeps the product's batches from moving to this week.
+pub fn Draft.is_fixed(self, product: Size, week: Size) -> Bool {
+  week != @unplanned() and @fixed[product][week] is not none
+}
+
 // Returns how many batches can go from one week to another without any run expiring.
 pub fn Draft.movable(self, product: Size, from: Size, to: Size) -> Int {
-  if to != @unplanned() and @fixed[product][to] is not none { return 0 }
-
   var count = @batches(product, from)
   for week in to..from {
     count = min(count, @needs[product][week].most_batches - @state.made[product][week])
@@ -119,30 +122,11 @@ pub fn Draft.room_for(self, product: Size, week: Size) -> Int {
   max(item.batches_within(@idle(week) - cleaning + item.run_minutes(batches)) - batches, 0)
 }
 
-// Makes `count` batches in week `to` and not in week `from`, and drops any that are then of no use.
-// This may overload a week.
+// Makes `count` batches in week `to` and not in week `from`. This may overload a week. Around firm
+// runs, it may also leave batches for `drop_unneeded`. The caller has to ask `is_fixed` about `to`.
 pub fn Draft.shift(edit self, product: Size, from: Size, to: Size, count: Int) {
   require from != to, 1 <= count <= @movable(product, from, to)
 
-  @transfer(product, from, to, count)
-  @drop_unneeded(product)
-}
-
-// A batch may be needed only until a firm run catches up with the demand. It's of no use once it
-// moves past that run, or another batch is made before it.
-fn Draft.drop_unneeded(edit self, product: Size) {
-  var useful = 0
-  for week in reverse 0..@unplanned() {
-    useful = max(useful, @needs[product][week].batches)
-    surplus = @state.made[product][week] - useful
-    if surplus <= 0 { return }
-
-    count = min(surplus, @batches(product, week))
-    if count > 0 { @transfer(product, week, @unplanned(), count) }
-  }
-}
-
-fn Draft.transfer(edit self, product: Size, from: Size, to: Size, count: Int) {
   @resize_run(product, from, -count)
   @resize_run(product, to, count)
   @changed_products.push_unique(product)
@@ -159,6 +143,20 @@ fn Draft.transfer(edit self, product: Size, from: Size, to: Size, count: Int) {
   }
 
   @state.score.holding_cost += F64(held) * to_float(item.holding_cost)
+}
+
+// A batch may be needed only until a firm run catches up with the demand. It's of no use once it
+// moves past that run, or another batch is made before it.
+pub fn Draft.drop_unneeded(edit self, product: Size) {
+  var useful = 0
+  for week in reverse 0..@unplanned() {
+    useful = max(useful, @needs[product][week].batches)
+    surplus = @state.made[product][week] - useful
+    if surplus <= 0 { return }
+
+    count = min(surplus, @batches(product, week))
+    if count > 0 { @shift(product, week, @unplanned(), count) }
+  }
 }
 
 // Changes the order of a week's runs, which `arrange` may only permute. This may overload a week.

@@ -58,12 +58,15 @@ test "a batch is dropped once a firm run or an earlier batch leaves it of no use
   problem = samples.with_firm(line, [(1, 0, 1)])
   var draft = Draft(problem)
   draft.shift(0, draft.unplanned(), 2, 1)
+  draft.drop_unneeded(0)
   expect draft.runs().map(run => (run.week, run.batches)) == [(1, 1), (2, 1)]
 
   draft.shift(0, draft.unplanned(), 0, 1)
+  draft.drop_unneeded(0)
   expect draft.runs().map(run => (run.week, run.batches)) == [(0, 1), (1, 1)]
 
   draft.shift(0, draft.unplanned(), 0, 1)
   draft.shift(0, 0, 3, 1)
+  draft.drop_unneeded(0)
   expect draft.runs().map(run => (run.week, run.batches)) == [(0, 1), (1, 1)]
 }

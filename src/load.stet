@@ -19,7 +19,7 @@ pub fn load_weeks(edit draft: Draft) {
 fn add_batches(edit draft: Draft, product: Size, week: Size, wanted: Int) {
   allowed = min(wanted, draft.movable(product, draft.unplanned(), week))
   count = min(allowed, draft.room_for(product, week))
-  if count == 0 { return }
+  if count == 0 or draft.is_fixed(product, week) { return }
 
   // A new last run may lengthen the first changeover of a later week, and overload that.
   draft.shift(product, draft.unplanned(), week, count)
@@ -30,7 +30,7 @@ fn add_batches(edit draft: Draft, product: Size, week: Size, wanted: Int) {
 pub fn load_runs(edit draft: Draft, runs: [Run]) {
   for run in runs {
     if run.week < draft.problem.frozen_weeks { continue }
-    if not draft.problem.is_firm(run.product, run.week) {
+    if not draft.is_fixed(run.product, run.week) {
       draft.shift(run.product, draft.unplanned(), run.week, run.batches)
     }
 
