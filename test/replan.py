@@ -42,3 +42,16 @@ assert plan("line", 150, set_up_for="milk-whole", freeze_through="W14") == (0, f
 # Unless their weeks are frozen, the runs may be put in a better order.
 lateness, cost = plan("line", 150, "--effort", "500", set_up_for="milk-whole")
 assert lateness == 0 and cost <= first_cost, (lateness, float(cost))
+
+# A year of thirty products, with the most batches that a row may have in most of their weeks.
+most, names, weeks = 10**9, [f"p{i}" for i in range(30)], [f"W{i}" for i in range(52)]
+columns = "product units_per_hour batch_size shelf_life_weeks holding_cost opening_stock".split()
+products = [[name, most, 1 + at % 3, most, most, 0] for at, name in enumerate(names)]
+write_table("year", "products", columns, products)
+write_table("year", "weeks", ["week", "minutes"], [[week, 10080] for week in weeks])
+write_table("year", "demand", ["product", *weeks], [[n, *(most for _ in weeks)] for n in names])
+times = [[a, *(0 if a == b else 30 for b in names)] for a in names]
+write_table("year", "changeovers", ["from", *names], times)
+rows = [[w, n, most] for i, w in enumerate(weeks) for j, n in enumerate(names) if (i + j) % 4]
+write_table("year", "firm", ["week", "product", "batches"], rows)
+plan("year", most, "--effort", "200", freeze_through="W3")
