@@ -16,6 +16,7 @@ mistake in the input, and with 3 if the report couldn't be written.
 |-|-|
 | `--changeover-cost COST` | What an hour of changeover costs. Raise it for fewer, longer runs. Required. |
 | `--set-up-for PRODUCT` | The product that the line last ran. Without it, the line starts clean. |
+| `--freeze-through WEEK` | Gives that week and all before it only their firm runs, in row order. It needs a firm.csv. |
 | `--effort N` | How long to search. The default, 10000, takes about 4 s on four cores for 30 products and 13 weeks. |
 
 The plan comes from a search, so it's good but may not be the best. Another effort gives another plan,
@@ -24,16 +25,18 @@ same input and options always give the same plan.
 
 At any `--changeover-cost`, the plan has no more late unit-weeks than the same files and other options
 give at cost 0. To make sure of that, a line that comes out late is planned again with free cleaning,
-so it usually takes two to three times as long. That limit may not be the least possible lateness. So
-before you accept a late plan on a line that's nearly full, try a higher `--effort` or another cost.
+so it usually takes two to three times as long, and sometimes more. That limit may not be the least
+possible lateness. So before you accept a late plan on a line that's nearly full, try a higher
+`--effort` or another cost.
 
-The plan may end with part of a batch left over. If average demand wouldn't sell that in date, a warning
-under the projected stock says how much would expire. The expected sales are the product's total demand,
-times the weeks after the plan in which its last run may still ship, divided by the weeks in the plan,
-and rounded down. Opening stock isn't counted.
+The plan may end with part of a batch left over, or more after firm runs. If average demand wouldn't sell
+a run's leftovers in date, a warning under the projected stock says how much would expire. A run's
+expected sales are the product's total demand, times the weeks after the plan in which that run may
+still ship, divided by the weeks in the plan, and rounded down, less what the product's older leftovers
+are expected to sell. Opening stock isn't counted.
 
 ## Input
-The folder holds four comma-separated files, each with a header row. Rows and columns are matched by
+The folder holds these comma-separated files, each with a header row. Rows and columns are matched by
 their exact names. examples/small is one to copy. Blank rows are ignored, even as commas above the
 header, and so is any column after the first that has neither a heading nor a value.
 
@@ -43,6 +46,7 @@ header, and so is any column after the first that has neither a heading nor a va
 | weeks.csv | `week` (any name) and `minutes` (the line's available time), in calendar order. Give a closed week 0 minutes. |
 | demand.csv | A row for each product and a column for each week, in whole units. A blank is 0. |
 | changeovers.csv | Whole minutes from the row's product to the column's. Leave the diagonal blank. |
+| firm.csv | Optional. Just `week`, `product` and `batches`, with a row for each run that you fix. It may have no rows. |
 
 | Column of products.csv | Meaning |
 |-|-|
@@ -57,6 +61,28 @@ header, and so is any column after the first that has neither a heading nor a va
 Any other column in products.csv is refused, so that a misspelled `opening_weeks_left` isn't ignored.
 
 Minutes go up to 10,080, which is a whole week, and other numbers up to a billion.
+
+## Firm runs and frozen weeks
+A row of firm.csv fixes exactly how many batches of a product are made in a week, and 0 forbids a run.
+Everything else is planned around those, including each firm run's place in its week. The run list
+gains a last column, `firm`, of `yes` or `no`.
+
+    week,product,batches
+    W02,milk-whole,3
+    W02,soda-cola,6
+    W05,tea-green,0
+
+With `--freeze-through W02`, that week and all before it have only their firm runs, in the order of
+their rows, even if that leaves orders late beside idle time. Rows of different weeks may be mixed.
+
+Firm runs may exceed demand. An early order still gets its batch, even if a later firm run covers the
+total, unless that batch would leave a firm run to expire. Then the order is late.
+
+Besides a mistake in the file, two things are refused, with exit code 2:
+- **Firm runs that don't fit.** They're judged alone, each week's in row order, with the changeovers
+  from `--set-up-for` and from earlier weeks' firm runs. So they're refused even where another sequence
+  might fit, and putting the rows in that order may be all that's needed.
+- **Firm runs that would partly expire** during the plan, with nothing else made.
 
 ## How far it can be trusted
 **Proved** of the projected stock, for any amounts made (src/stock.stet):
@@ -78,9 +104,10 @@ obeys these rules (src/plan.stet). If it failed, the program would stop and prin
 - Runs and changeovers fit each week's minutes, including the changeover from an earlier week.
 - A product has at most one run in a week.
 - With the oldest stock shipped first, nothing that's made expires during the plan. What's left at
-  the end, which is less than a batch of each product, may expire a week later.
-- No batch is made that the demand doesn't need. With one batch fewer, a product's runs wouldn't
-  cover the demand that its opening stock can't meet in date.
+  the end may expire a week later.
+- The program adds no batch that the demand doesn't need. With one batch fewer in any run that isn't
+  firm, there would be more late unit-weeks.
+- Every firm row is kept exactly, and a frozen week has just its firm runs, in the order of their rows.
 
 **Proved, with one step checked on every run:** a plan has no more late unit-weeks than the one for
 the same problem and effort at cost 0 (src/planner.stet). The step is that making the cost-0 plan
@@ -98,13 +125,16 @@ say that any demand is met: a plan that made nothing and listed it all as late w
 - Reading the files and options, and the rest of the report: the run list, line time, projected stock,
   the late table's other columns, the warnings, the costs and the layout. A separate program
   (test/audit.py) takes each printed run's week, product and batches, and works out every line of the
-  report from those and the input. It's run at full size, on extreme numbers and on 500 small lines,
-  which include `opening_weeks_left` and `--set-up-for`. It isn't run on your plans.
+  report from those and the input. It's run at full size, on extreme numbers and on 2,000 small lines,
+  which include `opening_weeks_left`, `--set-up-for`, firm runs and frozen weeks. It isn't run on your
+  plans.
+- That just the firm runs described above are refused, and that all others get a plan.
 - That the check accepts good plans. Its rules about stock are compared with a model that dates each
   unit.
 - The search: that its plans pass the check, that it repeats, and that its plans are good, by
   comparing them with every possible plan on tiny problems. On larger ones, that a huge changeover
   time or holding cost doesn't spoil a plan that has no use for it, and that one nearly full line is
-  on time at a fair cost when cleaning is dear.
+  on time at a fair cost when cleaning is dear. And that the drinks example, with its first two weeks
+  frozen as they were planned, is on time and at most 5% dearer.
 
 NOTES.md has the decisions that the specification left open.
