@@ -7,7 +7,7 @@
 - **Should a replan be able to start from the earlier plan's later weeks?** It only knows the firm
   runs, so on a nearly full line it may miss an on-time plan that the earlier search found. The
   ticket's drinks case is on time. But with the first two weeks frozen from three other plans for that
-  line, 2 of 9 replans were late, by 50 and 90 unit-weeks.
+  line, at three efforts each, 2 of the 9 replans were late, by 50 and 90 unit-weeks.
 
 ## Rules that must always hold
 1. The stock adds up: opening stock plus production minus shipments is closing stock, for every
