@@ -1,13 +1,12 @@
 # Notes
 
 ## Open questions for the owner
-- **Should a firm.csv with no header at all count as having no rows?** It's refused as empty, as
-  demand.csv is. A save that went wrong would otherwise drop every firm run, and leave the frozen
-  weeks idle. A file with just the header is accepted.
-- **Should a replan be able to start from the earlier plan's later weeks?** It only knows the firm
-  runs, so on a nearly full line it may miss an on-time plan that the earlier search found. The
-  ticket's drinks case is on time. But with the first two weeks frozen from three other plans for that
-  line, at three efforts each, 2 of the 9 replans were late, by 50 and 90 unit-weeks.
+- **Should a firm.csv that `--csv-through` printed always be accepted?** The refusals stay as they
+  were, so in two cases the rows are printed as asked and the replan then refuses them, with exit code 2:
+  - A later week's firm runs are judged from the last firm run before them, which may now be another
+    product. Say that firm cola fills W3 to the minute, and the plan has water in W1 and cola in W2.
+    Saved through W1, W3 no longer fits, as it needs a changeover from water. Saved through W2, it does.
+  - A planned run may have over a billion batches, which is more than a row of firm.csv may have.
 
 ## Rules that must always hold
 1. The stock adds up: opening stock plus production minus shipments is closing stock, for every
@@ -25,6 +24,9 @@
 10. Blank rows, and columns after the first with neither a heading nor a value, never change the report.
 11. Every row of firm.csv is kept exactly, and 0 forbids a run.
 12. A frozen week has just my firm runs, in the order of their rows.
+13. The runs that `--csv-through` prints for its weeks are exactly those that the report would list,
+    in its order.
+14. With `--csv-through`, every row of my firm.csv comes out once, with its batches unchanged.
 
 ## Other rules
 The owner has decided these:
@@ -42,6 +44,10 @@ The owner has decided these:
 - A frozen week gets no other run, even if that leaves orders late beside idle time.
 - Firm runs are refused if, with nothing else made, they don't fit in row order or would partly expire.
   All others get a plan.
+- A firm.csv with no header is refused as empty. One with just the header has no rows.
+- A replan doesn't start from the earlier plan, so it may be late where that one was on time.
+- `--csv-through` plans as usual, freezes nothing and prints only CSV, in place of the report. So the
+  late list and warnings of rules 5 and 9 come from the same command without it.
 
 These fill in the rest:
 - Demand is due by the end of its week, and what's made in a week can ship in that week.
@@ -65,3 +71,6 @@ These fill in the rest:
 - A firm row of 0 isn't a run, so it takes no changeover and isn't in the run list.
 - If firm runs both don't fit and would expire, the refusal is for the week that doesn't fit. Of
   several that would expire, it names the earliest of the first such product in products.csv.
+- In the CSV, a line break is a line feed or a carriage return. Apart from its quotes, a name is
+  printed as it was read, even if it has control characters or starts with =.
+- An unknown week for `--csv-through` is refused after any other mistake, and before the search.
