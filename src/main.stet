@@ -4,6 +4,7 @@ import io
 import system
 import ./firm
 import ./input { Mistake, Sheet, Sheets }
+import ./next_firm
 import ./planner
 import ./problem { Price, Problem }
 import ./report
@@ -18,6 +19,7 @@ data Options {
   changeover_cost: Price,   // what an hour of changeover costs, in the same money as holding_cost
   set_up_for: Text?,        // the product that the line last ran, if it doesn't start clean
   freeze_through: Text?,    // the last of the weeks that have only firm.csv's runs, in its order
+  csv_through: Text?,       // print only the next firm.csv, with every run up to this week's end
   effort: Effort = 10_000,  // steps of search for each product and week
 }
 
@@ -25,7 +27,8 @@ Options is cli.Cli {
   folder as "FOLDER",
   changeover_cost as "--changeover-cost COST",
   set_up_for as "--set-up-for PRODUCT",
-  freeze_through as "--freeze-through WEEK"
+  freeze_through as "--freeze-through WEEK",
+  csv_through as "--csv-through WEEK"
 }
 
 fn read_sheet(folder: Path, sheet: Sheet) -> Text { io.read_text("{folder}/{sheet.file}") }
@@ -33,6 +36,11 @@ fn read_sheet(folder: Path, sheet: Sheet) -> Text { io.read_text("{folder}/{shee
 // A link to nothing is there too, so it's refused and not passed over.
 fn read_if_there(folder: Path, sheet: Sheet) -> Text? {
   if io.exists("{folder}/{sheet.file}") { read_sheet(folder, sheet) } else { none }
+}
+
+fn find_week(parsed: Problem, name: Str, option: Str) -> Size fails Mistake {
+  parsed.weeks.find_where(week => week.name == name)
+    else fail Mistake { sheet: :weeks, message: "there's no \"{name}\" for {option}" }
 }
 
 fn read_problem(options: Options) -> Problem fails io.Error | Mistake {
@@ -56,13 +64,18 @@ fn read_problem(options: Options) -> Problem fails io.Error | Mistake {
       fail Mistake { sheet: :firm, message: "there's no such file, and --freeze-through needs one" }
     }
 
-    last = parsed.weeks.find_where(week => week.name == name)
-      else fail Mistake { sheet: :weeks, message: "there's no \"{name}\" for --freeze-through" }
-    parsed.frozen_weeks = last + 1
+    parsed.frozen_weeks = find_week(parsed, name, "--freeze-through") + 1
   }
 
   if firm.objection(parsed) is some(message) { fail Mistake { sheet: :firm, message } }
   parsed
+}
+
+// Returns the report, or the next firm.csv if that was asked for. The plan is the same for both.
+fn plan_and_render(parsed: Problem, options: Options) -> Text fails Mistake {
+  last_week = options.csv_through.map(name => find_week(parsed, name, "--csv-through"))
+  plan = planner.solve(parsed, options.effort)
+  if last_week is some(week) { next_firm.render(plan, week) } else { report.render(plan) }
 }
 
 fn report_error(exit_code: u8, message: Str) -> u8 {
@@ -71,19 +84,26 @@ fn report_error(exit_code: u8, message: Str) -> u8 {
 
 fn main() -> u8 {
   // Unless it only gave help, it has printed a checked plan for the problem that it read.
-  claim result != 0 or not read_problem called or any read_problem(_) returned given {
-    any report.render(plan) returned text { plan.problem == given and io.printed() == text.bytes }
+  claim result != 0 or not read_problem called or any read_problem(asked) returned given {
+    if asked.csv_through is some(name) {
+      any next_firm.render(plan, last_week) returned text {
+        plan.problem == given
+          and given.weeks.get(last_week)?.name == name
+          and io.printed() == text.bytes
+      }
+    } else {
+      any report.render(plan) returned text { plan.problem == given and io.printed() == text.bytes }
+    }
   }
 
   options = cli.read<Options>("run-planner") catch e { return cli.report(e) }
-  parsed = read_problem(options) catch e {
+  text = plan_and_render(read_problem(options), options) catch e {
     return match e {
       io.Error(unreadable) => report_error(2, "{unreadable}")
       Mistake(mistake) => report_error(2, "{mistake.sheet.file}: {mistake.message}")
     }
   }
 
-  text = report.render(planner.solve(parsed, options.effort))
   io.with_stdout(add => add(text)) catch e {
     return report_error(3, "the output is incomplete: {e}")
   }

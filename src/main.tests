@@ -1,5 +1,5 @@
 // These tests run the real main on a simulated machine.
-import server/scenarios { CommandResult, run_command, start_command, write_file }
+import server/scenarios { CommandResult, read_file, run_command, start_command, write_file }
 
 const products = """
   product,units_per_hour,batch_size,shelf_life_weeks,holding_cost,opening_stock
@@ -378,5 +378,152 @@ test "a firm run that would partly expire is refused" with scenarios {
   with_firm_line(lives, weeks, demand, changeovers, rows, () => {
     expect run_command("in --changeover-cost 60")
       == refusal(`firm.csv: the firm run of "milk" in "W2" would partly expire before it ships`)
+  })
+}
+
+fn printed_rows(rows: Str) -> CommandResult {
+  CommandResult { exit_code: 0, stdout: "week,product,batches\n{rows}" }
+}
+
+// Runs a scene on a line with no firm.csv. The first two tables are given without their headers.
+fn with_line(product_rows: Str, weeks: Str, demand: Str, changeovers: Str, scene: fn()) {
+  with_files(() => {
+    write_file("in/products.csv", "{products.lines()[0]}\n{product_rows}")
+    write_file("in/weeks.csv", "week,minutes\n{weeks}")
+    write_file("in/demand.csv", demand)
+    write_file("in/changeovers.csv", changeovers)
+    scene()
+  })
+}
+
+fn with_cola_and_water(scene: fn()) {
+  with_line(
+    "cola,100,100,8,0.60,0\nwater,100,100,8,0.70,0\n",
+    "W1,600\nW2,600\nW3,600\n",
+    "product,W1,W2,W3\ncola,200,100,100\nwater,100,100,200\n",
+    "from,cola,water\ncola,,45\nwater,15,\n",
+    scene,
+  )
+}
+
+test "--csv-through prints runs that can be made firm, and writes no file" with scenarios {
+  with_cola_and_water(() => {
+    rows = "W1,water,1\nW1,cola,2\nW2,cola,1\nW2,water,1\n"
+    first = run_command("in --changeover-cost 60 --csv-through W2")
+    expect first == printed_rows(rows)
+    expect read_file("in/firm.csv") is none
+
+    write_file("in/firm.csv", first.stdout)
+    expect run_command("in --changeover-cost 60 --freeze-through W2 --csv-through W3")
+      == printed_rows("{rows}W3,water,2\nW3,cola,1\n")
+    expect read_file("in/firm.csv") == first.stdout
+  })
+}
+
+test "--csv-through plans the later weeks too, and prints batches as plain digits" with scenarios {
+  demand = "product,W1,W2\nsachet,700,1100\n"
+  with_line("sachet,60,1,8,0.10,0\n", "W1,1500\nW2,600\n", demand, "from,sachet\nsachet,\n", () => {
+    expect run_command("in --changeover-cost 60 --csv-through W1")
+      == printed_rows("W1,sachet,1200\n")
+  })
+}
+
+test "--csv-through prints the header even if no row follows" with scenarios {
+  demand = "product,W1,W2\ncola,100,200\n"
+  with_line("cola,100,100,8,0.10,100\n", "W1,600\nW2,600\n", demand, "from,cola\ncola,\n", () => {
+    expect run_command("in --changeover-cost 60 --csv-through W1") == printed_rows("")
+  })
+}
+
+test "--csv-through ends with the firm rows of 0 and of later weeks" with scenarios {
+  with_cola_and_water(() => {
+    write_file("in/demand.csv", "product,W1,W2,W3\ncola,100,100,100\nwater,100,100,200\n")
+    write_file(
+      "in/firm.csv",
+      "product,batches,week\nwater,2,W3\ncola,0,W2\nwater,1,W1\ncola,0,W3\n",
+    )
+    expect run_command("in --changeover-cost 60 --csv-through W2")
+      == printed_rows("W1,cola,3\nW1,water,1\nW2,water,1\nW3,water,2\nW2,cola,0\nW3,cola,0\n")
+  })
+}
+
+test "--csv-through keeps the order of a later frozen week" with scenarios {
+  lives: List<(Text, Int)> = [("cola", 8), ("water", 8)]
+  weeks = "W1,600\nW2,600\nW3,600\n"
+  demand = "product,W1,W2,W3\ncola,100,200,0\nwater,100,100,100\n"
+  changeovers = "from,cola,water\ncola,,45\nwater,15,\n"
+  rows = "W2,cola,2\nW1,cola,1\nW2,water,1\nW1,water,1\n"
+  with_firm_line(lives, weeks, demand, changeovers, rows, () => {
+    options = "--set-up-for water --freeze-through W2 --csv-through W1"
+    expect run_command("in --changeover-cost 60 {options}")
+      == printed_rows("W1,cola,1\nW1,water,1\nW2,cola,2\nW2,water,1\n")
+  })
+}
+
+test "--csv-through quotes the names that need it, and firm.csv reads them back" with scenarios {
+  week = `"Jan 11, 2027"`
+  cola = `"cola, diet"`
+  water = `"water 12"" pack"`
+  with_line(
+    "{cola},100,100,8,0.10,0\n{water},100,100,8,0.10,0\niced tea,100,100,8,0.10,0\n",
+    "{week},600\n",
+    "product,{week}\n{cola},100\n{water},200\niced tea,100\n",
+    "from,{cola},{water},iced tea\n{cola},,60,60\n{water},30,,10\niced tea,10,60,\n",
+    () => {
+      command = "in --changeover-cost 60 --csv-through {week}"
+      first = run_command(command)
+      expect first == printed_rows("{week},{water},2\n{week},iced tea,1\n{week},{cola},1\n")
+
+      write_file("in/firm.csv", first.stdout)
+      expect run_command("{command} --freeze-through {week}") == first
+    },
+  )
+}
+
+test "names with line breaks or control characters can be made firm too" with scenarios {
+  name = each("a\nb", "a\rb", "a\r\nb", "a\tb", "\u{feff}a", "=a")
+  cell = if name.has('\n') or name.has('\r') { "\"{name}\"" } else { name }
+  demand = "product,{cell}\n{cell},100\n"
+  with_line("{cell},100,100,8,0.10,0\n", "{cell},600\n", demand, "from,{cell}\n{cell},\n", () => {
+    command = "in --changeover-cost 60 --csv-through '{name}'"
+    first = run_command(command)
+    expect first == printed_rows("{cell},{cell},1\n")
+
+    write_file("in/firm.csv", first.stdout)
+    expect run_command("{command} --freeze-through '{name}'") == first
+  })
+}
+
+test "--csv-through needs a week of the plan, and other refusals come first" with scenarios {
+  with_cola_and_water(() => {
+    expect run_command("in --changeover-cost 60 --csv-through W9")
+      == refusal(`weeks.csv: there's no "W9" for --csv-through`)
+
+    command = "in --changeover-cost 60 --csv-through {each("W1", "W9")}"
+    expect run_command("{command} --freeze-through W1")
+      == refusal("firm.csv: there's no such file, and --freeze-through needs one")
+
+    write_file("in/firm.csv", "")
+    expect run_command(command) == refusal("firm.csv: the file is empty")
+  })
+}
+
+test "a later firm run may only fit once the week before it is saved too" with scenarios {
+  with_cola_and_water(() => {
+    write_file("in/weeks.csv", "week,minutes\nW1,600\nW2,600\nW3,60\n")
+    write_file("in/demand.csv", "product,W1,W2,W3\ncola,0,100,100\nwater,100,0,0\n")
+    write_file("in/firm.csv", "week,product,batches\nW3,cola,1\n")
+    one_week = run_command("in --changeover-cost 60 --csv-through W1")
+    two_weeks = run_command("in --changeover-cost 60 --csv-through W2")
+    expect one_week == printed_rows("W1,water,1\nW3,cola,1\n")
+
+    write_file("in/firm.csv", one_week.stdout)
+    expect run_command("in --changeover-cost 60 --freeze-through W1") == refusal(
+      `firm.csv: the firm runs in "W3" don't fit in the order of their rows: `
+        + "minutes needed 75, available 60"
+    )
+
+    write_file("in/firm.csv", two_weeks.stdout)
+    expect run_command("in --changeover-cost 60 --freeze-through W1").exit_code == 0
   })
 }
