@@ -235,6 +235,18 @@ def firm_refusal(folder, set_up_for):
     return None
 
 
+def next_firm(folder, report, last_week):
+    """Returns what --csv-through should print in place of this report, if no name needs quotes."""
+    calendar = list(read_table(folder, "weeks"))
+    first_weeks = calendar[: calendar.index(last_week) + 1]
+    runs = map(cells, report.split("\n\n")[0].split("\n")[2:])
+    rows = {(run[0], run[1]): int(run[2].replace(",", "")) for run in runs if run[0] in first_weeks}
+    for key, batches in (read_firm(folder) or {}).items():
+        assert rows.setdefault(key, batches) == batches, "a firm row changed"
+    lines = [f"{week},{name},{batches}\n" for (week, name), batches in rows.items()]
+    return "".join(["week,product,batches\n", *lines])
+
+
 def audit(folder, hourly_cost, set_up_for, report, freeze_through=None):
     """Checks every line of the report. Returns the plan's lateness and its cost."""
     products, weeks, demand, changeovers = (

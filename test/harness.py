@@ -2,7 +2,7 @@
 import os
 import subprocess
 
-from audit import audit
+from audit import audit, next_firm
 
 
 def read_rows(folder, name):
@@ -39,6 +39,14 @@ def command(folder, hourly_cost, *options, set_up_for=None, freeze_through=None)
 def run(folder, hourly_cost, *options, **names):
     """Returns what the program prints."""
     return subprocess.check_output(command(folder, hourly_cost, *options, **names), text=True)
+
+
+def run_for_csv(folder, report, last_week, hourly_cost, *options, **names):
+    """Returns the bytes that --csv-through prints, which have to agree with the report."""
+    words = command(folder, hourly_cost, *options, "--csv-through", last_week, **names)
+    printed, wanted = subprocess.check_output(words), next_firm(folder, report, last_week)
+    assert printed == wanted.encode(), (printed, wanted)
+    return printed
 
 
 def plan(folder, hourly_cost, *options, set_up_for=None, freeze_through=None):

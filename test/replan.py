@@ -4,10 +4,11 @@ import os
 import resource
 import shutil
 import sys
+from pathlib import Path
 
 sys.dont_write_bytecode = True
 from audit import audit, cells
-from harness import plan, run, write_table
+from harness import plan, run, run_for_csv, write_table
 
 EXAMPLES = os.path.join(os.path.dirname(os.path.abspath(__file__)), "..", "examples")
 
@@ -35,6 +36,10 @@ lateness, cost = plan("line", 150, set_up_for="milk-whole", freeze_through="W03"
 assert lateness == 0 and cost * 100 <= first_cost * 105, (lateness, float(cost), float(first_cost))
 assert processor_time() - first_time < 1.7 * first_time, (first_time, processor_time())
 
+# --csv-through prints just the file that was copied from the report.
+printed = run_for_csv(f"{EXAMPLES}/drinks", report, "W03", 150, set_up_for="milk-whole")
+assert printed == Path("line/firm.csv").read_bytes() and printed.count(b"\n") == 1 + 33
+
 # With every run firm and every week frozen, the plan is the first one.
 make_firm("line", report, [f"W{i:02}" for i in range(2, 15)])
 assert plan("line", 150, set_up_for="milk-whole", freeze_through="W14") == (0, first_cost)
@@ -54,4 +59,6 @@ times = [[a, *(0 if a == b else 30 for b in names)] for a in names]
 write_table("year", "changeovers", ["from", *names], times)
 rows = [[w, n, most] for i, w in enumerate(weeks) for j, n in enumerate(names) if (i + j) % 4]
 write_table("year", "firm", ["week", "product", "batches"], rows)
-plan("year", most, "--effort", "200", freeze_through="W3")
+report = run("year", most, "--effort", "200", freeze_through="W3")
+audit("year", most, None, report, "W3")
+run_for_csv("year", report, "W25", most, "--effort", "200", freeze_through="W3")

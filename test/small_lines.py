@@ -6,7 +6,7 @@ import sys
 
 sys.dont_write_bytecode = True
 from audit import audit, firm_refusal
-from harness import command, read_rows, run, write_table
+from harness import command, read_rows, run, run_for_csv, write_table
 
 COLUMNS = (
     "product units_per_hour batch_size shelf_life_weeks holding_cost opening_stock opening_weeks_left"
@@ -90,16 +90,20 @@ for seed in range(2000):
     hourly_cost = rng.choice([0, 25, 100])
     freeze_through = write_firm("line", rng, names) if seed >= 500 else None
     options = {"set_up_for": set_up_for, "freeze_through": freeze_through}
+    last_week = rng.choice(read_rows("line", "weeks")[1:])[0]
     if seed >= 500 and (reason := firm_refusal("line", set_up_for)):
-        refused = subprocess.run(command("line", hourly_cost, **options), capture_output=True, text=True)
-        outcome = refused.returncode, refused.stdout, refused.stderr
-        assert outcome == (2, "", f"run-planner: firm.csv: {reason}\n"), (seed, outcome)
+        for csv_option in [], ["--csv-through", last_week]:
+            words = command("line", hourly_cost, *csv_option, **options)
+            refused = subprocess.run(words, capture_output=True, text=True)
+            outcome = refused.returncode, refused.stdout, refused.stderr
+            assert outcome == (2, "", f"run-planner: firm.csv: {reason}\n"), (seed, outcome)
         unseen -= {phrase for phrase in unseen if phrase in reason}
         continue
 
     report = run("line", hourly_cost, "--effort", "50", **options)
     try:
         audit("line", hourly_cost, set_up_for, report, freeze_through)
+        run_for_csv("line", report, last_week, hourly_cost, "--effort", "50", **options)
     except AssertionError:
         print(f"seed {seed}:\n{report}", file=sys.stderr)
         raise
