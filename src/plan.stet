@@ -1,6 +1,6 @@
 // Turns a proposed list of runs into a Plan, which can only exist if it obeys the rules. Nothing
 // that proposes runs has to be trusted.
-import ./problem { Problem, Product }
+import ./problem { FirmRow, Problem, Product }
 import ./stock { StockWeek }
 
 pub data Run { week: Size, product: Size, batches: Size }
@@ -256,4 +256,30 @@ proof fn week_fits_so_far(problem: Problem, slots: [Slot], week: Size, count: In
   }
 
   if count > 0 { week_fits_so_far(problem, slots, week, count - 1) }
+}
+
+// The rule for firm rows is about the units that are made. This says it of the runs.
+pub proof fn firm_row_has_its_run(plan: Plan, row: FirmRow) {
+  require plan.problem.firm.has(row)
+  claim plan.slots.count(slot => slot.run.week == row.week and slot.run.product == row.product)
+    == min(row.batches, 1)
+  claim every slot in plan.slots {
+    if slot.run.week == row.week and slot.run.product == row.product {
+      slot.run.batches == row.batches
+    }
+  }
+
+  output_is_one_run(plan.slots, row.product, row.week)
+}
+
+proof fn output_is_one_run(slots: [Slot], id: Int, week: Int) {
+  require has_no_repeats(slots)
+  claim slots.count(slot => slot.run.week == week and slot.run.product == id) <= 1
+  claim output(slots, id, week) == 0
+    or any slot in slots { slot.run.week == week and slot.run.product == id }
+  claim every slot in slots {
+    if slot.run.week == week and slot.run.product == id { output(slots, id, week) == slot.units }
+  }
+
+  if slots.size > 0 { output_is_one_run(slots[..slots.size - 1], id, week) }
 }
