@@ -62,7 +62,6 @@ pub proof fn repeats_no_firm_row(plan: Plan, last_week: Size, given: FirmRow) {
   prove rest.count(row => is_for(given, row.week, row.product))
     == if given.week <= last_week and given.batches > 0 { 0 } else { 1 }
   count_join(runs, rest, row => is_for(given, row.week, row.product))
-  prove if rows(plan, last_week) returns all { all == runs + rest }
 }
 
 spec fn is_for(row: FirmRow, week: Int, product: Int) -> Bool {
