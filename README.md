@@ -10,13 +10,14 @@ least lateness, and then for the least cost of changeovers plus holding stock.
 
 It prints the run list, each week's use of the line, the projected stock, any late demand with the
 week that it will ship in, and the totals. It exits with 0 even if demand is late, with 2 for a
-mistake in the input, and with 3 if the report couldn't be written.
+mistake in the input, and with 3 if the output couldn't be written.
 
 | Option | Meaning |
 |-|-|
 | `--changeover-cost COST` | What an hour of changeover costs. Raise it for fewer, longer runs. Required. |
 | `--set-up-for PRODUCT` | The product that the line last ran. Without it, the line starts clean. |
 | `--freeze-through WEEK` | Gives that week and all before it only their firm runs, in row order. It needs a firm.csv. |
+| `--csv-through WEEK` | Prints only the next firm.csv, with every run of that week and all before it. See "Freezing the first weeks". |
 | `--effort N` | How long to search. The default, 10000, takes about 4 s on four cores for 30 products and 13 weeks. |
 
 The plan comes from a search, so it's good but may not be the best. Another effort gives another plan,
@@ -84,6 +85,38 @@ Besides a mistake in the file, two things are refused, with exit code 2:
   might fit, and putting the rows in that order may be all that's needed.
 - **Firm runs that would partly expire** during the plan, with nothing else made.
 
+## Freezing the first weeks
+Once you're happy with a report, run the same command with `--csv-through`. Save what it prints under
+another name, move that to firm.csv, and replan with `--freeze-through`:
+
+    cp -r examples/drinks tmp/line
+    tmp/run-planner tmp/line --changeover-cost 150 --set-up-for milk-whole
+    tmp/run-planner tmp/line --changeover-cost 150 --set-up-for milk-whole \
+      --csv-through W03 > tmp/next.csv && mv tmp/next.csv tmp/line/firm.csv
+    tmp/run-planner tmp/line --changeover-cost 150 --set-up-for milk-whole --freeze-through W03
+
+Never send the output straight to firm.csv, since the shell would empty that file before it's read.
+A refusal prints no CSV, so the `&&` keeps an empty file from replacing yours.
+
+`--csv-through` plans all the weeks exactly as it would without it. It needs no firm.csv, freezes
+nothing and writes no file. In place of the report, with its late list and warnings, it prints:
+1. The header `week,product,batches`, even if no row follows.
+2. Each run in that week and those before it, firm or not, in the run list's order.
+3. The rest of your firm.csv, in its own order: the rows of 0, and those for later weeks.
+
+Batches are plain digits. A name is in double quotes only if it holds a comma, a double quote or a line
+break, and its own quotes are doubled. Each line ends with a line feed.
+
+**A replan can come out late on a nearly full line, though the earlier plan was on time,** since it
+doesn't start from that plan. Making more weeks firm can cure that. Five of fifteen drinks replans were
+late with two weeks frozen. With six weeks firm and two frozen, those five were on time. For that, use
+`--csv-through W07` above, and still `--freeze-through W03`. Those weeks have to come from the earlier
+plan, so keep a copy of any firm.csv that you replace until you've seen the replan.
+
+The new firm.csv is judged like any other. So a later week that your firm runs nearly fill can be
+refused, if it now has a longer changeover from the last saved run. Saving through that week cures it.
+A run of over a billion batches is printed too, but firm.csv refuses it.
+
 ## How far it can be trusted
 **Proved** of the projected stock, for any amounts made (src/stock.stet):
 - Opening stock plus production minus shipments equals closing stock, and the next week opens with
@@ -97,6 +130,11 @@ Besides a mistake in the file, two things are refused, with exit code 2:
   else. The late units, and the weeks in which they ship, are right if older orders ship first.
 - The printed report includes a table that was made from a row for each of those, with its week,
   product and late units (src/report.stet).
+
+**Proved** of the rows for `--csv-through`, for any checked plan (src/next_firm.stet):
+- The runs for those weeks are exactly the plan's, in its order.
+- Every firm row is among them, with its batches unchanged. If its week and product were given once,
+  they come out once. Refusing a firm.csv that gives them twice is only tested.
 
 **Checked on every run,** before anything is printed. The check is proved to pass only a plan that
 obeys these rules (src/plan.stet). If it failed, the program would stop and print no plan.
@@ -114,7 +152,8 @@ the same problem and effort at cost 0 (src/planner.stet). The step is that makin
 cheaper has added no lateness. If it had, the program would stop and print no plan.
 
 If the command reads the files and exits with 0, it's proved to have printed the report of a checked
-plan for the problem that it read, and nothing else (src/main.stet).
+plan for the problem that it read, and nothing else (src/main.stet). With `--csv-through`, it has
+printed such a plan's CSV in place of that, through the week that was named.
 
 **Where the proofs stop.** They start from the problem as it was read, and don't say that it matches
 the files. Apart from those rows of the late table, they end at the plan's numbers, and don't cover
@@ -128,6 +167,9 @@ say that any demand is met: a plan that made nothing and listed it all as late w
   report from those and the input. It's run at full size, on extreme numbers and on 2,000 small lines,
   which include `opening_weeks_left`, `--set-up-for`, firm runs and frozen weeks. It isn't run on your
   plans.
+- Writing the rows for `--csv-through` as text, the order of the rest of firm.csv, that no other row is
+  added, and that the plan is the same as without the option. The audit works out the whole CSV from
+  the report, for the small lines, the drinks example and a year of firm rows. Quoting is tested apart.
 - That just the firm runs described above are refused, and that all others get a plan.
 - That the check accepts good plans. Its rules about stock are compared with a model that dates each
   unit.
