@@ -118,6 +118,8 @@ refused, if it now has a longer changeover from the last saved run. Saving throu
 A run of over a billion batches is printed too, but firm.csv refuses it.
 
 ## How far it can be trusted
+Lateness is counted in unit-weeks: one for each unit that's overdue at the end of each week.
+
 **Proved** of the projected stock, for any amounts made (src/stock.stet):
 - Opening stock plus production minus shipments equals closing stock, and the next week opens with
   that. Stock is never negative.
@@ -128,13 +130,13 @@ A run of over a billion batches is printed too, but firm.csv refuses it.
 **Proved** of the late list, for any plan (src/late.stet):
 - It has every product and week whose demand doesn't all ship in that week, once each, and nothing
   else. The late units, and the weeks in which they ship, are right if older orders ship first.
-- The printed report includes a table that was made from a row for each of those, with its week,
-  product and late units (src/report.stet).
+- The report's late table is given a row for each of those, with its week, product and late units
+  (src/report.stet).
 
-**Proved** of the rows for `--csv-through`, for any checked plan (src/next_firm.stet):
-- The runs for those weeks are exactly the plan's, in its order.
-- Every firm row is among them, with its batches unchanged. If its week and product were given once,
-  they come out once. Refusing a firm.csv that gives them twice is only tested.
+**Proved** of the rows that are chosen for `--csv-through` (src/next_firm.stet):
+- The runs for the weeks that are saved are exactly the plan's, in its order.
+- Every firm row is kept, with its batches unchanged, and is kept once if it was given once. Refusing
+  a firm.csv that repeats a week and product is only tested.
 
 **Checked on every run,** before anything is printed. The check is proved to pass only a plan that
 obeys these rules (src/plan.stet). If it failed, the program would stop and print no plan.
@@ -142,34 +144,38 @@ obeys these rules (src/plan.stet). If it failed, the program would stop and prin
 - Runs and changeovers fit each week's minutes, including the changeover from an earlier week.
 - A product has at most one run in a week.
 - With the oldest stock shipped first, nothing that's made expires during the plan. What's left at
-  the end may expire a week later.
+  the end is only sure to be in date for one more week.
 - The program adds no batch that the demand doesn't need. With one batch fewer in any run that isn't
   firm, there would be more late unit-weeks.
 - Every firm row is kept exactly, and a frozen week has just its firm runs, in the order of their rows.
 
-**Proved, with one step checked on every run:** a plan has no more late unit-weeks than the one for
-the same problem and effort at cost 0 (src/planner.stet). The step is that making the cost-0 plan
-cheaper has added no lateness. If it had, the program would stop and print no plan.
+**Partly proved, and partly checked on every run:** a plan has no more late unit-weeks than the same
+files and options give at cost 0 (src/planner.stet). Where the cost-0 plan is less late, the program
+takes that and makes it cheaper, and would stop and print no plan if that added lateness. Adding up a
+plan's late unit-weeks, for this rule and for the totals, is only tested.
 
-If the command reads the files and exits with 0, it's proved to have printed the report of a checked
-plan for the problem that it read, and nothing else (src/main.stet). With `--csv-through`, it has
-printed such a plan's CSV in place of that, through the week that was named.
+**Proved** of the command, if it reads the files and exits with 0 (src/main.stet): it prints one report
+or CSV and nothing else, and makes that from a checked plan for the problem that it read.
 
-**Where the proofs stop.** They start from the problem as it was read, and don't say that it matches
-the files. Apart from those rows of the late table, they end at the plan's numbers, and don't cover
-the text. They don't say that the program finishes, or that the check accepts a good plan. Nor do they
-say that any demand is met: a plan that made nothing and listed it all as late would pass.
+**Where the proofs stop.**
+- They start from the problem as it was read, and don't say that it matches the files.
+- They end at the plan's numbers and the rows above. Apart from the late table's rows, they don't say
+  that the printed report or CSV shows those correctly, or leaves none out.
+- They don't say that the program finishes, or that the check accepts a good plan.
+- They don't say that any demand is met, even on a line with time to spare. A plan that made only the
+  firm runs, and listed the rest as late, would pass.
 
 **Only tested:**
 - Reading the files and options, and the rest of the report: the run list, line time, projected stock,
-  the late table's other columns, the warnings, the costs and the layout. A separate program
+  the late table's other columns, the warnings, the totals and the layout. A separate program
   (test/audit.py) takes each printed run's week, product and batches, and works out every line of the
   report from those and the input. It's run at full size, on extreme numbers and on 2,000 small lines,
   which include `opening_weeks_left`, `--set-up-for`, firm runs and frozen weeks. It isn't run on your
   plans.
-- Writing the rows for `--csv-through` as text, the order of the rest of firm.csv, that no other row is
-  added, and that the plan is the same as without the option. The audit works out the whole CSV from
-  the report, for the small lines, the drinks example and a year of firm rows. Quoting is tested apart.
+- That `--csv-through` prints the rows above, through the week that you named, and no others. Also the
+  order of the rest of firm.csv, and that the plan is the same as without the option. The audit works
+  out the whole CSV from the report, for the small lines, the drinks example and a year of firm rows.
+  Quoting has its own tests.
 - That just the firm runs described above are refused, and that all others get a plan.
 - That the check accepts good plans. Its rules about stock are compared with a model that dates each
   unit.
