@@ -527,3 +527,28 @@ test "a later firm run may only fit once the week before it is saved too" with s
     expect run_command("in --changeover-cost 60 --freeze-through W1").exit_code == 0
   })
 }
+
+test "--csv-through tells of late demand on standard error" with scenarios {
+  demand = "product,W1,W2\ncola,500,100\n"
+  stderr = """
+    LATE DEMAND
+    due  product  ordered  late  ships
+    W1   cola         500   300  300 in W2
+
+    """
+
+  with_line("cola,100,100,8,0.1,0\n", "W1,120\nW2,600\n", demand, "from,cola\ncola,\n", () => {
+    expect run_command("in --changeover-cost 60 --csv-through W1")
+      == CommandResult { ..printed_rows("W1,cola,2\n"), stderr }
+  })
+}
+
+test "--csv-through gives the warnings on standard error, even if nothing is late" with scenarios {
+  demand = "product,W1,W2\nmilk,0,100\n"
+  stderr = "Warning: the plan ends with 5,900 of milk made in W2, "
+    + "and at its average demand 5,850 would expire.\n"
+  with_line("milk,6000,6000,2,0.1,0\n", "W1,600\nW2,600\n", demand, "from,milk\nmilk,\n", () => {
+    expect run_command("in --changeover-cost 60 --csv-through W2")
+      == CommandResult { ..printed_rows("W2,milk,1\n"), stderr }
+  })
+}
