@@ -247,6 +247,15 @@ def next_firm(folder, report, last_week):
     return "".join(["week,product,batches\n", *lines])
 
 
+def alerts(report):
+    """Returns what --csv-through should say on standard error in place of this report."""
+    told = []
+    for block in report.split("\n\n"):
+        is_late_list = block.startswith("LATE DEMAND\n") and block != "LATE DEMAND\nNone."
+        told += [line for line in block.split("\n") if is_late_list or line.startswith("Warning: ")]
+    return "".join(f"{line}\n" for line in told)
+
+
 def audit(folder, hourly_cost, set_up_for, report, freeze_through=None):
     """Checks every line of the report. Returns the plan's lateness and its cost."""
     products, weeks, demand, changeovers = (

@@ -2,7 +2,7 @@
 import os
 import subprocess
 
-from audit import audit, next_firm
+from audit import alerts, audit, next_firm
 
 
 def read_rows(folder, name):
@@ -42,11 +42,13 @@ def run(folder, hourly_cost, *options, **names):
 
 
 def run_for_csv(folder, report, last_week, hourly_cost, *options, **names):
-    """Returns the bytes that --csv-through prints, which have to agree with the report."""
+    """Returns the bytes that --csv-through prints, once both its streams agree with the report."""
     words = command(folder, hourly_cost, *options, "--csv-through", last_week, **names)
-    printed, wanted = subprocess.check_output(words), next_firm(folder, report, last_week)
-    assert printed == wanted.encode(), (printed, wanted)
-    return printed
+    done = subprocess.run(words, capture_output=True)
+    outcome = done.returncode, done.stdout.decode(), done.stderr.decode()
+    wanted = 0, next_firm(folder, report, last_week), alerts(report)
+    assert outcome == wanted, (outcome, wanted)
+    return done.stdout
 
 
 def plan(folder, hourly_cost, *options, set_up_for=None, freeze_through=None):
