@@ -27,6 +27,7 @@
 13. The runs that `--csv-through` prints for its weeks are exactly those that the report would list,
     in its order.
 14. With `--csv-through`, every row of my firm.csv comes out once, with its batches unchanged.
+15. With or without `--csv-through`, I'm told of every late order and given every warning.
 
 ## Other rules
 The owner has decided these:
@@ -46,8 +47,7 @@ The owner has decided these:
   All others get a plan.
 - A firm.csv with no header is refused as empty. One with just the header has no rows.
 - A replan doesn't start from the earlier plan, so it may be late where that one was on time.
-- `--csv-through` plans as usual, freezes nothing and prints only CSV, in place of the report. So the
-  late list and warnings of rules 5 and 9 come from the same command without it.
+- `--csv-through` plans as usual, freezes nothing and prints only CSV on standard output.
 
 These fill in the rest:
 - Demand is due by the end of its week, and what's made in a week can ship in that week.

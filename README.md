@@ -99,13 +99,17 @@ Never send the output straight to firm.csv, since the shell would empty that fil
 A refusal prints no CSV, so the `&&` keeps an empty file from replacing yours.
 
 `--csv-through` plans all the weeks exactly as it would without it. It needs no firm.csv, freezes
-nothing and writes no file. In place of the report, with its late list and warnings, it prints:
+nothing and writes no file. In place of the report, it prints:
 1. The header `week,product,batches`, even if no row follows.
 2. Each run in that week and those before it, firm or not, in the run list's order.
 3. The rest of your firm.csv, in its own order: the rows of 0, and those for later weeks.
 
 Batches are plain digits. A name is in double quotes only if it holds a comma, a double quote or a line
 break, and its own quotes are doubled. Each line ends with a line feed.
+
+Standard error gets all the report's warnings and, if anything is late, its LATE DEMAND heading and
+table, in the report's words and order and with no blank lines. With neither, it stays empty. The exit
+code is still 0, so read them before you freeze the plan. If they can't be written, it's 3, with no CSV.
 
 **A replan can come out late on a nearly full line, though the earlier plan was on time,** since it
 doesn't start from that plan. Making more weeks firm can cure that. Five of fifteen drinks replans were

@@ -31,6 +31,8 @@ Options is cli.Cli {
   csv_through as "--csv-through WEEK"
 }
 
+data Output { stdout: Text, stderr: Text = "" }
+
 fn read_sheet(folder: Path, sheet: Sheet) -> Text { io.read_text("{folder}/{sheet.file}") }
 
 // A link to nothing is there too, so it's refused and not passed over.
@@ -72,10 +74,11 @@ fn read_problem(options: Options) -> Problem fails io.Error | Mistake {
 }
 
 // Returns the report, or the next firm.csv if that was asked for. The plan is the same for both.
-fn plan_and_render(parsed: Problem, options: Options) -> Text fails Mistake {
+fn plan_and_render(parsed: Problem, options: Options) -> Output fails Mistake {
   last_week = options.csv_through.map(name => find_week(parsed, name, "--csv-through"))
   plan = planner.solve(parsed, options.effort)
-  if last_week is some(week) { next_firm.render(plan, week) } else { report.render(plan) }
+  week = last_week else return Output { stdout: report.render(plan) }
+  Output { stdout: next_firm.render(plan, week), stderr: report.alerts(plan) }
 }
 
 fn report_error(exit_code: u8, message: Str) -> u8 {
@@ -83,13 +86,17 @@ fn report_error(exit_code: u8, message: Str) -> u8 {
 }
 
 fn main() -> u8 {
-  // Unless it only gave help, it has printed a checked plan for the problem that it read.
+  // Unless it only gave help, it has printed a checked plan for the problem that it read. With the
+  // CSV, it has also written that plan's alerts.
   claim result != 0 or not read_problem called or any read_problem(asked) returned given {
     if asked.csv_through is some(name) {
       any next_firm.render(plan, last_week) returned text {
         plan.problem == given
           and given.weeks.get(last_week)?.name == name
           and io.printed() == text.bytes
+          and any report.alerts(warned_of) returned alerts {
+            warned_of == plan and (alerts.is_empty() or Stderr.write(alerts.bytes) returned :done)
+          }
       }
     } else {
       any report.render(plan) returned text { plan.problem == given and io.printed() == text.bytes }
@@ -97,14 +104,19 @@ fn main() -> u8 {
   }
 
   options = cli.read<Options>("run-planner") catch e { return cli.report(e) }
-  text = plan_and_render(read_problem(options), options) catch e {
+  output = plan_and_render(read_problem(options), options) catch e {
     return match e {
       io.Error(unreadable) => report_error(2, "{unreadable}")
       Mistake(mistake) => report_error(2, "{mistake.sheet.file}: {mistake.message}")
     }
   }
 
-  io.with_stdout(add => add(text)) catch e {
+  // These go first, so that there's never a CSV to freeze without them.
+  if not output.stderr.is_empty() and Stderr.write(output.stderr) is not :done {
+    return report_error(3, "the warnings and late demand couldn't be written")
+  }
+
+  io.with_stdout(add => add(output.stdout)) catch e {
     return report_error(3, "the output is incomplete: {e}")
   }
 

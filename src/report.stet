@@ -17,6 +17,20 @@ pub fn render(plan: Plan) -> Text {
   [run_list(plan), projected_stock(plan), late_demand(plan), totals(plan)].join("\n")
 }
 
+// Returns what the planner has to be told even without the report: all its warnings, and its late
+// list if anything is late.
+pub fn alerts(plan: Plan) -> Text {
+  claim if has_late_demand(plan) {
+    result.contains(unicode.format_table(late_rows(plan), late_columns))
+  }
+
+  if late.list(plan).is_empty() {
+    stock_warnings(plan)
+  } else {
+    stock_warnings(plan) + late_demand(plan)
+  }
+}
+
 // The first `left_columns` are aligned left, and the rest are numbers.
 fn columns(rows: [List<Text>], left_columns: Size, count: Size) -> Text {
   unicode.format_table(rows, List<Align>.filled_by(count, at => if at < left_columns {
@@ -80,8 +94,10 @@ fn projected_stock(plan: Plan) -> Text {
     }
   }
 
-  "PROJECTED STOCK (units)\n{columns(rows, 2, 8)}{expired_stock(plan)}{expiring_leftovers(plan)}"
+  "PROJECTED STOCK (units)\n{columns(rows, 2, 8)}{stock_warnings(plan)}"
 }
+
+fn stock_warnings(plan: Plan) -> Text { expired_stock(plan) + expiring_leftovers(plan) }
 
 // Warns of opening stock that goes out of date before anyone orders it.
 fn expired_stock(plan: Plan) -> Text {

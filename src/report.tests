@@ -96,7 +96,7 @@ test "a batch that's too long for any week gets a warning, if it's needed" {
 }
 
 // Returns the warnings under the projected stock. Each run is (week, product), and makes one batch.
-fn stock_warnings(products: [Product], runs: [(Size, Size)]) -> List<Text> {
+fn warnings_for(products: [Product], runs: [(Size, Size)]) -> List<Text> {
   problem = samples.problem(products, List<Minutes>.filled(products[0].demand.size, 10_080))
   plan = Plan(problem, runs.map(((week, product)) => Run { week, product, batches: 1 }))
   text = projected_stock(plan)
@@ -105,7 +105,7 @@ fn stock_warnings(products: [Product], runs: [(Size, Size)]) -> List<Text> {
 
 test "a last batch that's far too large gets a warning" {
   milk = Product { ..samples.product([10, 10, 10, 10]), batch_size: 10_000, shelf_life: 2 }
-  expect stock_warnings([milk], [(3, 0)])
+  expect warnings_for([milk], [(3, 0)])
     == ["the plan ends with 9,960 of p0 made in w3, and at its average demand 9,950 would expire."]
 }
 
@@ -113,7 +113,7 @@ test "expected sales are rounded down once, and leftovers that they cover get no
   skim = Product { ..samples.product([34, 33, 33]), batch_size: 166, shelf_life: 5 }
   whole = Product { ..skim, batch_size: 167 }
   oat = Product { ..skim, batch_size: 200, shelf_life: 6 }  // Three weeks sell 100, and not 99.
-  expect stock_warnings([skim, whole, oat], [(0, 0), (0, 1), (0, 2)])
+  expect warnings_for([skim, whole, oat], [(0, 0), (0, 1), (0, 2)])
     == ["the plan ends with 67 of p1 made in w0, and at its average demand 1 would expire."]
 }
 
@@ -127,7 +127,7 @@ test "leftovers leave out the opening stock, and come after all the warnings abo
     opening_life: 1,
   }
 
-  expect stock_warnings([yogurt, cream], [(1, 0), (2, 1)]) == [
+  expect warnings_for([yogurt, cream], [(1, 0), (2, 1)]) == [
     "the stock of p1 includes 30 that can't ship from w1 on, because the opening stock has expired.",
     "the plan ends with 410 of p0 made in w1, and at its average demand 380 would expire.",
     "the plan ends with 160 of p1 made in w2, and at its average demand 120 would expire.",
@@ -136,7 +136,7 @@ test "leftovers leave out the opening stock, and come after all the warnings abo
 
 test "leftovers are dated by the product's last run" {
   milk = Product { ..samples.product([100, 0, 0, 20]), shelf_life: 2 }
-  expect stock_warnings([milk], [(0, 0), (3, 0)])
+  expect warnings_for([milk], [(0, 0), (3, 0)])
     == ["the plan ends with 80 of p0 made in w3, and at its average demand 50 would expire."]
 }
 
@@ -150,7 +150,7 @@ test "the largest demand with the longest life gets no warning" {
     shelf_life: most,
   }
 
-  expect stock_warnings([salt], List<(Size, Size)>.filled_by(12, week => (week, 0))).is_empty()
+  expect warnings_for([salt], List<(Size, Size)>.filled_by(12, week => (week, 0))).is_empty()
 }
 
 // Returns the leftovers' warnings for a plan of firm runs, each of which is (week, 0, batches).

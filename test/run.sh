@@ -1,6 +1,6 @@
 #!/bin/sh
-# Runs the built program, $PROGRAM, on the small example, on a folder that isn't there, and on a
-# firm.csv that can't be read.
+# Runs the built program, $PROGRAM, on the small example, on a folder that isn't there, on a
+# firm.csv that can't be read, and with a standard error that can't be written.
 set -eu
 examples=$(dirname "$0")/../examples
 
@@ -33,3 +33,13 @@ expect_firm_is_refused
 echo 'week,product,batches' > outside.csv
 ln -s ../outside.csv line/firm.csv
 expect_firm_is_refused
+
+# Every week is closed, so there's late demand to tell of.
+sed 's/,[0-9][0-9]*$/,0/' "$examples/small/weeks.csv" > line/weeks.csv
+week=$(sed -n '2s/,.*//p' line/weeks.csv)
+"$PROGRAM" line --changeover-cost 120 --csv-through "$week" > out 2> err
+grep -q '^LATE DEMAND' err
+code=0
+"$PROGRAM" line --changeover-cost 120 --csv-through "$week" > out 2> /dev/full || code=$?
+test "$code" = 3
+test ! -s out
