@@ -552,3 +552,47 @@ test "--csv-through gives the warnings on standard error, even if nothing is lat
       == CommandResult { ..printed_rows("W2,milk,1\n"), stderr }
   })
 }
+
+test "a firm run that would expire behind the opening stock gets a warning" with scenarios {
+  (weeks_left, expiring) = each(("", 500), ("5", 200))
+  stdout = """
+    RUN LIST (times are line minutes from the start of the week)
+    week  product  batches  units  changeover  start  end  firm
+    W1    cola           5    500           0      0  300   yes
+
+    LINE TIME (minutes)
+    week  runs  filling  changeover  idle  available
+    W1       1      300           0   300        600
+    W2       0        0           0   600        600
+    W3       0        0           0   600        600
+
+    PROJECTED STOCK (units)
+    product  week  opening  made  shipped  closing  demand  overdue
+    cola     W1      1,000   500      100    1,400     100        0
+    cola     W2      1,400     0      100    1,300     100        0
+    cola     W3      1,300     0      100    1,200     100        0
+    Warning: the plan ends with 500 of cola made in W1, and at its average demand {expiring} would expire.
+
+    LATE DEMAND
+    None.
+
+    TOTALS
+    runs                     1
+    late unit-weeks          0
+    changeover minutes       0
+    changeover cost       0.00
+    holding cost        390.00
+    total cost          390.00
+
+    """
+
+  weeks = "W1,600\nW2,600\nW3,600\n"
+  demand = "product,W1,W2,W3\ncola,100,100,100\n"
+  with_firm_line([("cola", 8)], weeks, demand, "from,cola\ncola,\n", "W1,cola,5\n", () => {
+    write_file(
+      "in/products.csv",
+      "{products.lines()[0]},opening_weeks_left\ncola,100,100,8,0.1,1000,{weeks_left}\n",
+    )
+    expect run_command("in --changeover-cost 60") == CommandResult { exit_code: 0, stdout }
+  })
+}
