@@ -1,3 +1,4 @@
+import random
 import ./plan { Run }
 import ./problem { Minutes, Product, Units }
 import ./samples
@@ -174,4 +175,64 @@ test "older leftovers that sell out take only their own share of a later run's s
   expect firm_leftovers(milk, [(2, 0, 2), (3, 0, 2)])
     == "Warning: the plan ends with 200 of p0 made in w3, "
       + "and at its average demand 68 would expire.\n"
+}
+
+// Dates each unit, and sells them oldest first: to the orders during the plan, and at their average
+// after it. Returns the warnings that are due for what the runs made.
+fn leftover_model(product: Product, batches: [Size]) -> Text {
+  count = batches.size
+  var units = Deque<(Int, Size?)>()  // The week that each can't ship in, and the one it's made in.
+  for _ in 0..product.opening_stock { units.push_back((product.opening_life, none)) }
+  var waiting = 0, left = List.filled(count, 0), expired = List.filled(count, 0)
+  for week in 0..=count + product.shelf_life {
+    while units.first() is some((expiry, made_in)) and expiry <= week {
+      if made_in is some(at) { expired[at] += 1 }
+      _ = units.pop_front()
+    }
+
+    if week < count {
+      for _ in 0..batches[week] * product.batch_size {
+        units.push_back((week + product.shelf_life, week))
+      }
+
+      waiting += product.demand[week]
+    } else {
+      total = product.demand.sum()
+      waiting = total * (week - count + 1) / count - total * (week - count) / count
+    }
+
+    while waiting > 0 and units.pop_front() is not none { waiting -= 1 }
+    if week == count - 1 {
+      left = List.filled_by(count, at => units.count(unit => unit.1 == at))
+    }
+  }
+
+  var warnings = ""
+  for week, lost in expired {
+    if lost == 0 { continue }
+    warnings.add("Warning: the plan ends with {left[week]} of p0 made in w{week}, ")
+    warnings.add("and at its average demand {lost} would expire.\n")
+  }
+
+  warnings
+}
+
+test "the warnings name just the runs' units that would expire, behind any older stock" (
+  seed: u64,
+) {
+  var rng = random.new(seed)
+  shelf_life = rng.between(4, 12)  // So nothing from a run expires during the plan.
+  product = Product {
+    ..samples.product(List<Units>.filled_by(3, _ => rng.below(8))),
+    batch_size: rng.between(1, 9),
+    shelf_life,
+    opening_stock: rng.below(50),
+    opening_life: rng.between(0, shelf_life),
+  }
+
+  batches = List<Size>.filled_by(3, _ => rng.below(3))
+  rows = List<(Size, Size, Units)>.filled_by(3, week => (week, 0, batches[week]))
+  problem = samples.with_firm(samples.problem([product], [600, 600, 600]), rows)
+  expect expiring_leftovers(Plan(problem, samples.firm_runs_alone(problem)))
+    == leftover_model(product, batches)
 }

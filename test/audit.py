@@ -99,7 +99,7 @@ def audit_line_time(block, weeks, runs):
 def ship(product, weeks, demand, made):
     """Ships dated lots against dated orders.
 
-    Returns each week's stock, the late shipments, and the runs' lots that are left at the end.
+    Returns each week's stock, the late shipments, and the lots that are left in date at the end.
     """
     name, life = product["product"], int(product["shelf_life_weeks"])
     closing = int(product["opening_stock"])
@@ -127,7 +127,7 @@ def ship(product, weeks, demand, made):
         overdue = sum(units for units, _ in orders)
         stock.append([opening, made[name, week], shipped, closing, demand[week], overdue])
 
-    left = [(units, expiry) for units, expiry, source in lots if units and source == "run"]
+    left = [lot for lot in lots if lot[0]]
     for units, due in orders:
         if units:
             late.setdefault(due, Counter())["not in this plan"] += units
@@ -162,11 +162,11 @@ def stock_warnings(product, weeks, demand):
 def leftover_warnings(product, weeks, demand, lots):
     """Goes on selling each lot that's left at the average demand, oldest first, until it expires."""
     average, sold = Fraction(sum(demand.values()), len(weeks)), 0
-    for units, expiry in lots:
-        made_in = weeks[expiry - int(product["shelf_life_weeks"])]
+    for units, expiry, source in lots:
         unsold = max(math.ceil(sold + units - average * (expiry - len(weeks))), 0)
         sold += units - unsold
-        if unsold > 0:
+        if unsold > 0 and source == "run":
+            made_in = weeks[expiry - int(product["shelf_life_weeks"])]
             yield (
                 f"the plan ends with {units:,} of {product['product']} made in {made_in}, "
                 f"and at its average demand {unsold:,} would expire."
@@ -276,7 +276,8 @@ def audit(folder, hourly_cost, set_up_for, report, freeze_through=None):
         ordered = {week: int(demand[name][week] or 0) for week in weeks}
         stock, late, left = ship(product, weeks, ordered, made)
         audit_added_runs(product, weeks, ordered, made, firm or {})
-        assert firm or sum(units for units, _ in left) < int(product["batch_size"])
+        from_runs = sum(units for units, _, source in left if source == "run")
+        assert firm or from_runs < int(product["batch_size"])
         stock_rows += [row(name, week, *numbers) for week, numbers in zip(weeks, stock)]
         holding += Fraction(product["holding_cost"]) * sum(numbers[3] for numbers in stock)
         lateness += sum(numbers[5] for numbers in stock)
