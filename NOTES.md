@@ -20,7 +20,7 @@
    would be more late unit-weeks. There's no safety stock, but my firm runs may exceed demand.
 7. A product has at most one run in a week.
 8. Putting a price on cleaning never gives me more late unit-weeks than free cleaning does.
-9. If the plan leaves stock from its runs that average demand wouldn't sell in date, I'm told how much.
+9. If average demand wouldn't sell a run's leftovers in date, after all older stock, I'm told how much.
 10. Blank rows, and columns after the first with neither a heading nor a value, never change the report.
 11. Every row of firm.csv is kept exactly, and 0 forbids a run.
 12. A frozen week has just my firm runs, in the order of their rows.

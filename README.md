@@ -34,7 +34,8 @@ The plan may end with part of a batch left over, or more after firm runs. If ave
 a run's leftovers in date, a warning under the projected stock says how much would expire. A run's
 expected sales are the product's total demand, times the weeks after the plan in which that run may
 still ship, divided by the weeks in the plan, and rounded down, less what the product's older leftovers
-are expected to sell. Opening stock isn't counted.
+are expected to sell. Opening stock that's still in date counts as the oldest of those, with its own
+weeks left, but gets no such warning itself.
 
 ## Input
 The folder holds these comma-separated files, each with a header row. Rows and columns are matched by

@@ -4,7 +4,7 @@ import unicode { Align }
 import ./late { Entry, Late }
 import ./needs
 import ./plan { Plan, Slot }
-import ./problem { Problem }
+import ./problem { Problem, Product }
 import ./stock { StockWeek }
 
 const late_columns: List<Align> = [:left, :left, :right, :right]
@@ -122,16 +122,17 @@ fn expired_stock(plan: Plan) -> Text {
 }
 
 // Warns of stock from the runs that average demand wouldn't sell in date, once the plan has ended.
+// Any opening stock that's still in date sells first.
 fn expiring_leftovers(plan: Plan) -> Text {
   weeks = plan.problem.weeks
   var warnings = ""
   for id, product in plan.problem.products {
-    var older_sales = 0
+    last = plan.stock[id].last() else continue
+    var older_sales = Int(min(sales_after_plan(product, product.opening_life), last.original))
     for made_in, left in leftovers(plan.stock[id]) {
       if left == 0 { continue }
 
-      weeks_to_sell = made_in + product.shelf_life - weeks.size
-      demand = i128(product.demand.sum()) * weeks_to_sell / weeks.size
+      demand = sales_after_plan(product, made_in + product.shelf_life)
       sales = Int(min(demand - older_sales, left))
       older_sales += sales
       if sales == left { continue }
@@ -143,6 +144,12 @@ fn expiring_leftovers(plan: Plan) -> Text {
   }
 
   warnings
+}
+
+// Returns what average demand would sell from the end of the plan until the week `expiry` begins.
+fn sales_after_plan(product: Product, expiry: Int) -> i128 {
+  weeks = product.demand.size
+  i128(product.demand.sum()) * max(expiry - weeks, 0) / weeks
 }
 
 // Returns what's left of each week's run when the plan ends. The oldest stock ships first.
