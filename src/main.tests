@@ -596,3 +596,35 @@ test "a firm run that would expire behind the opening stock gets a warning" with
     expect run_command("in --changeover-cost 60") == CommandResult { exit_code: 0, stdout }
   })
 }
+
+// Runs a scene on a line whose firm run of a new product takes 120 minutes of W2.
+fn with_launch(weeks: Str, cola_due: Int, scene: fn()) {
+  demand = "product,W1,W2,W3\ncola,{cola_due},0,0\nlaunch,0,200,0\n"
+  changeovers = "from,cola,launch\ncola,,15\nlaunch,20,\n"
+  with_firm_line([("cola", 8), ("launch", 8)], weeks, demand, changeovers, "W2,launch,2\n", scene)
+}
+
+test "firm runs that leave no time to change over get a warning" with scenarios {
+  late_list = """
+    LATE DEMAND
+    due  product  ordered  late  ships
+    W1   cola         100   100  100 in W3
+    Warning: the firm runs in W2 leave no time to change over, which may hold up earlier orders.
+
+    """
+
+  with_launch("W1,600\nW2,134\nW3,600\n", 100, () => {
+    report = run_command("in --changeover-cost 60")
+    expect report.exit_code == 0 and report.stdout.contains("\n\n{late_list}\nTOTALS\n")
+    expect run_command("in --changeover-cost 60 --csv-through W3")
+      == CommandResult { ..printed_rows("W2,launch,2\nW3,cola,1\n"), stderr: late_list }
+  })
+}
+
+test "firm runs that just leave time to change over get no warning" with scenarios {
+  with_launch("W1,60\nW2,135\nW3,600\n", 200, () => {
+    report = run_command("in --changeover-cost 60").stdout
+    expect report.contains("W2    launch         2    200          15     15  135   yes\n")
+    expect report.contains("W1   cola         200   100  100 in W3\n\nTOTALS\n")
+  })
+}
