@@ -196,6 +196,27 @@ def batch_warnings(product, weeks, demand, longest_week):
         yield f"{batch} takes {minutes:,} minute{'s' * (minutes != 1)}, and no week has that many."
 
 
+def firm_warnings(products, weeks, changeovers, firm, frozen_count, late_weeks):
+    """Tries each week's firm runs after every other product, to see whether any leaves the time."""
+    calendar = list(weeks)
+    for at, week in enumerate(calendar):
+        names = [name for (when, name), batches in firm.items() if when == week and batches]
+        if not names or at - 1 < frozen_count or not late_weeks.intersection(calendar[:at]):
+            continue
+        units = {name: firm[week, name] * int(products[name]["batch_size"]) for name in names}
+        filling = sum(filling_minutes(products[name], units[name]) for name in names)
+        needed = [
+            filling + sum(int(changeovers[a][b]) for a, b in zip([other, *names], names))
+            for other in products
+            if other != names[0]
+        ]
+        if needed and all(minutes > int(weeks[week]["minutes"]) for minutes in needed):
+            yield (
+                f"the firm runs in {week} leave no time to change over, "
+                "which may hold up earlier orders."
+            )
+
+
 def audit_totals(block, runs, lateness, hourly_cost, holding):
     """Returns the total cost."""
     cleaning = sum(run.changeover for run in runs)
@@ -208,25 +229,34 @@ def audit_totals(block, runs, lateness, hourly_cost, holding):
     return Fraction(sum(cents), 100)
 
 
+def firm_minutes(folder, set_up_for):
+    """Returns the time that each week's firm runs need in row order, if nothing else is made."""
+    products, weeks, changeovers = (
+        read_table(folder, name) for name in ("products", "weeks", "changeovers")
+    )
+    firm, needed, previous = read_firm(folder), Counter(), set_up_for
+    for week in weeks:
+        for name in (name for (at, name), batches in firm.items() if at == week and batches):
+            units = firm[week, name] * int(products[name]["batch_size"])
+            needed[week] += 0 if previous in (None, name) else int(changeovers[previous][name])
+            needed[week] += filling_minutes(products[name], units)
+            previous = name
+    return needed
+
+
 def firm_refusal(folder, set_up_for):
     """Returns what the program should say against the firm runs, or None if they get a plan."""
-    products, weeks, demand, changeovers = (
-        read_table(folder, name) for name in ("products", "weeks", "demand", "changeovers")
-    )
-    firm, made, previous = read_firm(folder), Counter(), set_up_for
-    for week, limits in weeks.items():
-        needed = 0
-        for name in (name for (at, name), batches in firm.items() if at == week and batches):
-            made[name, week] = firm[week, name] * int(products[name]["batch_size"])
-            needed += 0 if previous in (None, name) else int(changeovers[previous][name])
-            needed += filling_minutes(products[name], made[name, week])
-            previous = name
-        if needed > int(limits["minutes"]):
+    products, weeks, demand = (read_table(folder, name) for name in ("products", "weeks", "demand"))
+    for week, needed in firm_minutes(folder, set_up_for).items():
+        if needed > int(weeks[week]["minutes"]):
             return (
                 f'the firm runs in "{week}" don\'t fit in the order of their rows: '
-                f"minutes needed {needed}, available {limits['minutes']}"
+                f"minutes needed {needed}, available {weeks[week]['minutes']}"
             )
 
+    made = Counter()
+    for (week, name), batches in read_firm(folder).items():
+        made[name, week] = batches * int(products[name]["batch_size"])
     for name, product in products.items():
         try:
             ship(product, weeks, {week: int(demand[name][week] or 0) for week in weeks}, made)
@@ -292,5 +322,7 @@ def audit(folder, hourly_cost, set_up_for, report, freeze_through=None):
     expect_section(projected, "PROJECTED STOCK (units)", [header, *stock_rows], expired + leftovers)
     late_rows.sort(key=lambda late_row: calendar.index(late_row[0]))
     header = "due product ordered late ships".split() if late_rows else ["None."]
-    expect_section(late_list, "LATE DEMAND", [header, *late_rows], unmakeable)
+    late_weeks = {late_row[0] for late_row in late_rows}
+    blocking = firm_warnings(products, weeks, changeovers, firm or {}, frozen_count, late_weeks)
+    expect_section(late_list, "LATE DEMAND", [header, *late_rows], [*unmakeable, *blocking])
     return lateness, audit_totals(totals, runs, lateness, hourly_cost, holding)

@@ -5,7 +5,7 @@ import subprocess
 import sys
 
 sys.dont_write_bytecode = True
-from audit import audit, firm_refusal
+from audit import audit, firm_minutes, firm_refusal
 from harness import command, read_rows, run, run_for_csv, write_table
 
 COLUMNS = (
@@ -45,6 +45,15 @@ def write_firm(folder, rng, names):
     return rng.choice([None, rng.choice(weeks)])
 
 
+def tighten_firm_weeks(folder, rng, set_up_for):
+    """Leaves each week that has firm runs with little more time than they need by themselves."""
+    needed = firm_minutes(folder, set_up_for)
+    header, *rows = read_rows(folder, "weeks")
+    spare = [rng.choice([0, 1, 2, rng.randint(0, 60)]) for _ in rows]
+    rows = [[w, needed[w] + more if needed[w] else had] for (w, had), more in zip(rows, spare)]
+    write_table(folder, "weeks", header, rows)
+
+
 def damaged_copies(report):
     """Yields the report with each line left out, each line repeated and each digit changed."""
     lines = report.splitlines(keepends=True)
@@ -76,19 +85,22 @@ unseen = {
     "at its average demand",
     "can't be made by then",
     "no week has that many",
+    "no time to change over",
     "   yes\n",
     "    no\n",
     "don't fit",
     "would partly expire",
 }
 
-# The first 500 lines have no firm.csv.
-for seed in range(2000):
+# The first 500 lines have no firm.csv, and in the last 1,000 the firm runs nearly fill their weeks.
+for seed in range(3000):
     rng = random.Random(seed)
     names = write_line("line", rng)
     set_up_for = rng.choice([None, *names])
     hourly_cost = rng.choice([0, 25, 100])
     freeze_through = write_firm("line", rng, names) if seed >= 500 else None
+    if seed >= 2000:
+        tighten_firm_weeks("line", rng, set_up_for)
     options = {"set_up_for": set_up_for, "freeze_through": freeze_through}
     last_week = rng.choice(read_rows("line", "weeks")[1:])[0]
     if seed >= 500 and (reason := firm_refusal("line", set_up_for)):
