@@ -44,7 +44,8 @@ The owner has decided these:
   would leave a firm run to expire, even if the order is then late. That gets no warning.
 - A frozen week gets no other run, even if that leaves orders late beside idle time.
 - Firm runs are refused if, with nothing else made, they don't fit in row order or would partly expire.
-  All others get a plan.
+  All others get a plan, even if they leave no time to change over and so idle the weeks before them.
+  README.md says when that gets a warning.
 - A firm.csv with no header is refused as empty. One with just the header has no rows.
 - A replan doesn't start from the earlier plan, so it may be late where that one was on time.
 - `--csv-through` plans as usual, freezes nothing and prints only CSV on standard output.

@@ -80,6 +80,13 @@ their rows, even if that leaves orders late beside idle time. Rows of different 
 Firm runs may exceed demand. An early order still gets its batch, even if a later firm run covers the
 total, unless that batch would leave a firm run to expire. Then the order is late.
 
+Firm runs that fill a week can keep the line idle before it, since any other product would bring a
+changeover. They're accepted, but the late list ends with a warning for each week, in order, where:
+- its firm runs, in row order, wouldn't fit after even the shortest changeover from another product
+  (so a line with one product never gets it),
+- the week before it isn't frozen, and
+- an order that's due in an earlier week is late.
+
 Besides a mistake in the file, two things are refused, with exit code 2:
 - **Firm runs that don't fit.** They're judged alone, each week's in row order, with the changeovers
   from `--set-up-for` and from earlier weeks' firm runs. So they're refused even where another sequence
@@ -174,7 +181,7 @@ or CSV and nothing else, and makes that from a checked plan for the problem that
 - Reading the files and options, and the rest of the report: the run list, line time, projected stock,
   the late table's other columns, the warnings, the totals and the layout. A separate program
   (test/audit.py) takes each printed run's week, product and batches, and works out every line of the
-  report from those and the input. It's run at full size, on extreme numbers and on 2,000 small lines,
+  report from those and the input. It's run at full size, on extreme numbers and on 3,000 small lines,
   which include `opening_weeks_left`, `--set-up-for`, firm runs and frozen weeks. It isn't run on your
   plans.
 - That `--csv-through` prints the rows above, through the week that you named, and no others. Also the

@@ -1,6 +1,6 @@
 // Judges the firm runs alone. If they pass, they're a plan that the search can start from.
 import ./needs
-import ./problem { Problem, Product, Units }
+import ./problem { FirmRow, Problem, Product, Units }
 
 // Returns why no plan will be made around the firm runs, or none if one will.
 pub fn objection(problem: Problem) -> Text? {
@@ -12,20 +12,38 @@ pub fn objection(problem: Problem) -> Text? {
 fn overload(problem: Problem) -> Text? {
   var set_up_for = problem.set_up_for
   for at, week in problem.weeks {
-    var needed: i128 = 0
-    for row in problem.firm_runs(at) {
-      needed += problem.changeover(set_up_for, row.product)
-      needed += filling_minutes(problem.products[row.product], row.batches)
-      set_up_for = row.product
-    }
-
+    runs = problem.firm_runs(at)
+    needed = minutes_needed(problem, set_up_for, runs)
     if needed > week.minutes {
       return "the firm runs in \"{week.name}\" don't fit in the order of their rows: "
         + "minutes needed {needed}, available {week.minutes}"
     }
+
+    if runs.last() is some(row) { set_up_for = row.product }
   }
 
   none
+}
+
+// Returns whether the week's firm runs, in row order, wouldn't fit after even the shortest
+// changeover from another product. That's false if there's no other product.
+pub fn leaves_no_changeover(problem: Problem, week: Size) -> Bool {
+  runs = problem.firm_runs(week)
+  first = runs.first() else return false
+  others = List.filled_by(problem.products.size, id => id).filter(id => id != first.product)
+  nearest = others.min_by(id => problem.changeover(id, first.product)) else return false
+  minutes_needed(problem, nearest, runs) > problem.weeks[week].minutes
+}
+
+fn minutes_needed(problem: Problem, set_up_for: Size?, runs: [FirmRow]) -> i128 {
+  var needed: i128 = 0, previous = set_up_for
+  for row in runs {
+    needed += problem.changeover(previous, row.product)
+    needed += filling_minutes(problem.products[row.product], row.batches)
+    previous = row.product
+  }
+
+  needed
 }
 
 // This is `run_minutes` for a run that may be far too long for an Int.

@@ -1,6 +1,7 @@
 // Writes a Plan as text, for the planner to read.
 import printf
 import unicode { Align }
+import ./firm
 import ./late { Entry, Late }
 import ./needs
 import ./plan { Plan, Slot }
@@ -165,9 +166,9 @@ fn leftovers(weeks: [StockWeek]) -> List<Int> {
 }
 
 fn late_demand(plan: Plan) -> Text {
-  if late.list(plan).is_empty() { return "LATE DEMAND\nNone.\n" }
+  earliest = late.list(plan).first()?.late.due else return "LATE DEMAND\nNone.\n"
   listing = unicode.format_table(late_rows(plan), late_columns)
-  "LATE DEMAND\n{listing}{batch_warnings(plan.problem)}"
+  "LATE DEMAND\n{listing}{batch_warnings(plan.problem)}{firm_warnings(plan.problem, earliest)}"
 }
 
 spec fn has_late_demand(plan: Plan) -> Bool {
@@ -227,6 +228,22 @@ fn batch_warnings(problem: Problem) -> Text {
     if weeks.any(need => need.batches > 0) and problem.weeks.all(week => week.minutes < minutes) {
       warnings.add("Warning: {batch} takes {minutes.with_noun("minute", "minutes")}, ")
       warnings.add("and no week has that many.\n")
+    }
+  }
+
+  warnings
+}
+
+// Points to firm runs that only fit if the line is already set up for them, or clean. No week
+// before them can then end with another product, which matters if one is open and has a late order.
+fn firm_warnings(problem: Problem, earliest_late: Size) -> Text {
+  var warnings = ""
+  for at, week in problem.weeks {
+    if at > max(earliest_late, problem.frozen_weeks) and firm.leaves_no_changeover(problem, at) {
+      warnings.add(
+        "Warning: the firm runs in {printable(week.name)} leave no time to change over, "
+      )
+      warnings.add("which may hold up earlier orders.\n")
     }
   }
 
