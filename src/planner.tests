@@ -1,4 +1,4 @@
-import ./problem { Price, Product, ShelfLife }
+import ./problem { Minutes, Price, Product, ShelfLife }
 import ./samples
 
 test "runs are put in the order that needs the least cleaning" {
@@ -106,4 +106,51 @@ test "even the smallest price adds no lateness" { expect_no_later_than_free(6553
 test "with every week frozen, the plan is just the firm runs" (seed: u64) {
   problem = Problem { ..samples.awkward_firm(seed, 4, 6), frozen_weeks: 6 }
   expect solve(problem, 20).slots.map(slot => slot.run) == samples.firm_runs_alone(problem)
+}
+
+// Returns a line of like products with this table of changeovers, which is set up for the first.
+fn line_with(product: Product, minutes: [Minutes], times: [List<Minutes>]) -> Problem {
+  var line = samples.problem(List.filled(times.size, product), minutes)
+  for id, row in times { line.products[id].changeover_to = row }
+  Problem { ..line, set_up_for: 0 }
+}
+
+test "runs get the order with the least cleaning, even if holding costs far more" {
+  set_time_limit(120s)
+  times: List<List<Minutes>> = [
+    [0, 80, 45, 10, 135, 30, 55, 210, 35, 220],
+    [50, 0, 160, 180, 10, 150, 100, 180, 160, 40],
+    [155, 70, 0, 60, 135, 10, 215, 220, 125, 160],
+    [100, 170, 140, 0, 240, 140, 10, 100, 160, 120],
+    [115, 110, 235, 30, 0, 240, 195, 10, 35, 150],
+    [200, 120, 170, 120, 200, 0, 60, 70, 10, 20],
+    [125, 200, 175, 50, 55, 190, 0, 160, 225, 10],
+    [10, 120, 20, 50, 210, 40, 230, 0, 80, 200],
+    [185, 10, 165, 120, 205, 190, 75, 90, 0, 50],
+    [90, 170, 10, 30, 40, 180, 220, 160, 230, 0],
+  ]
+  product = Product {
+    ..samples.product([10_000, 10_000, 10_000, 10_000]),
+    units_per_hour: 12_000,
+    batch_size: 10_000,
+    shelf_life: 8,
+    holding_cost: 0.5,
+  }
+
+  line = Problem { ..line_with(product, [7200, 7200, 7200, 7200], times), changeover_cost: 50 }
+  plan = solve(line, 10_000)
+  expect plan.slots.size == 40 and plan.slots.sum(slot => slot.changeover) == 360
+}
+
+test "runs get the order with the least cleaning, even if it's free" {
+  times: List<List<Minutes>> = [
+    [0, 90, 10, 90, 120, 180],
+    [120, 0, 180, 120, 90, 10],
+    [120, 30, 0, 60, 90, 180],
+    [10, 120, 60, 0, 90, 180],
+    [30, 60, 120, 60, 0, 60],
+    [20, 180, 180, 10, 10, 0],
+  ]
+  line = Problem { ..line_with(samples.product([100]), [2400], times), changeover_cost: 0 }
+  expect solve(line, 10_000).slots.map(slot => slot.run.product) == [0, 2, 1, 5, 4, 3]
 }
