@@ -4,20 +4,20 @@ import ./planner
 import ./problem { Problem }
 import ./samples
 
-// Returns the lateness, and then sixty times the cost in millionths, which is exact.
-fn rank(plan: Plan) -> (Int, Int) {
-  var lateness = 0
-  var cost = plan.slots.sum(slot => slot.changeover) * plan.problem.changeover_cost.units
+// Returns the lateness, sixty times the cost in millionths (which is exact) and the cleaning time.
+fn rank(plan: Plan) -> (Int, Int, Int) {
+  cleaning = plan.slots.sum(slot => slot.changeover)
+  var lateness = 0, cost = cleaning * plan.problem.changeover_cost.units
   for id, weeks in plan.stock {
     lateness += weeks.sum(now => now.overdue)
     cost += weeks.sum(now => now.closing) * plan.problem.products[id].holding_cost.units * 60
   }
 
-  (lateness, cost)
+  (lateness, cost, cleaning)
 }
 
 // Returns the best rank of any plan that begins with `runs`, and has no more before week `from`.
-fn best_rank(problem: Problem, edit runs: List<Run>, from: Size) -> (Int, Int)? {
+fn best_rank(problem: Problem, edit runs: List<Run>, from: Size) -> (Int, Int, Int)? {
   // More runs can't mend an overloaded week, or stock that expires.
   plan = Plan(problem, runs) catch _ { return none }
   var best = rank(plan)
@@ -57,8 +57,8 @@ test "it's the best on problems that evicting runs alone didn't solve" {
 
 // Returns the best rank of any plan that begins with `runs`, and has no more before `week`. A
 // plan's beginning lacks the later firm runs, so it may break the rules about those.
-fn best_firm_rank(problem: Problem, edit runs: List<Run>, week: Size) -> (Int, Int)? {
-  var best: (Int, Int)? = rank(Plan(problem, runs)) catch broken {
+fn best_firm_rank(problem: Problem, edit runs: List<Run>, week: Size) -> (Int, Int, Int)? {
+  var best: (Int, Int, Int)? = rank(Plan(problem, runs)) catch broken {
     if broken is not :firm_changed | :frozen_changed { return none }
     none
   }

@@ -139,7 +139,7 @@ test "runs get the order with the least cleaning, even if holding costs far more
 
   line = Problem { ..line_with(product, [7200, 7200, 7200, 7200], times), changeover_cost: 50 }
   plan = solve(line, 10_000)
-  expect plan.slots.size == 40 and plan.slots.sum(slot => slot.changeover) == 360
+  expect plan.slots.size == 40 and cleaning(plan) == 360
 }
 
 test "runs get the order with the least cleaning, even if it's free" {
@@ -153,4 +153,36 @@ test "runs get the order with the least cleaning, even if it's free" {
   ]
   line = Problem { ..line_with(samples.product([100]), [2400], times), changeover_cost: 0 }
   expect solve(line, 10_000).slots.map(slot => slot.run.product) == [0, 2, 1, 5, 4, 3]
+}
+
+fn cleaning(plan: Plan) -> Int { plan.slots.sum(slot => slot.changeover) }
+
+// The Plan says whether each other order fits, and that it leaves the frozen weeks alone.
+test "at any cost, no run would take less cleaning in another place in its week" (
+  seed: u64,
+  price: Price,
+) {
+  line = each(samples.awkward(seed, 7, 4), samples.awkward_firm(seed, 7, 4))
+  problem = Problem { ..line, changeover_cost: each(0, price) }
+  plan = solve(problem, each(1, 10))
+  runs = plan.slots.map(slot => slot.run)
+  for from, run in runs {
+    for to, other in runs {
+      if other.week != run.week { continue }
+      var moved = copy runs
+      moved.insert(to, moved.remove(from))
+      rival = Plan(problem, moved) catch _ { continue }
+      expect cleaning(rival) >= cleaning(plan)
+    }
+  }
+}
+
+test "runs are merged if that costs no more, even when cleaning is free" {
+  // Three products are free to hold, so each needs just one run. The others run every week.
+  free = Product { ..samples.product([100, 100, 100, 100, 100, 100]), holding_cost: 0 }
+  dear = Product { ..free, holding_cost: 0.1 }
+  line = samples.problem([free, dear, free, dear, free], [2400, 2400, 2400, 2400, 2400, 2400])
+  plan = solve(Problem { ..line, changeover_cost: each(0, 0.01) }, 1000)
+  expect plan.stock[1].all(now => now.closing == 0) and plan.stock[3].all(now => now.closing == 0)
+  expect plan.lateness() == 0 and cleaning(plan) == 30 * (4 + 5)
 }

@@ -5,7 +5,7 @@ import os
 import re
 from collections import Counter, deque, namedtuple
 from fractions import Fraction
-from itertools import zip_longest
+from itertools import permutations, zip_longest
 
 Run = namedtuple("Run", "week product batches units changeover start end")
 
@@ -83,6 +83,31 @@ def audit_firm(runs, firm, frozen_weeks):
     for week in frozen_weeks:
         wanted = [name for (at, name), batches in firm.items() if at == week and batches]
         assert [run.product for run in runs if run.week == week] == wanted, f"{week} changed"
+
+
+def audit_order(runs, weeks, changeovers, set_up_for, frozen_weeks):
+    """Moves each run to each other place in its week. No order that fits may take less cleaning."""
+    times = {(a, b): int(changeovers[a][b] or 0) for a in changeovers for b in changeovers}
+    orders = {run.week: [] for run in runs}
+    room = {name: int(week["minutes"]) for name, week in weeks.items()}
+    for run in runs:
+        orders[run.week].append(run.product)
+        room[run.week] -= run.end - run.start
+
+    def cleaning(previous, order):
+        return sum(times.get(pair, 0) for pair in zip([previous, *order], order))
+
+    previous, busy = set_up_for, list(orders)
+    for week, later in zip_longest(busy, busy[1:]):
+        order, following = orders[week], orders.get(later, [])
+        least = cleaning(previous, order + following)
+        for at, to in permutations(range(len(order)), 2) if week not in frozen_weeks else ():
+            moved = order[:at] + order[at + 1 :]
+            moved.insert(to, order[at])
+            own, after = cleaning(previous, moved), cleaning(moved[-1], following)
+            fits = own <= room[week] and after <= room.get(later, 0)
+            assert not fits or own + after >= least, f"{order[at]} has a better place in {week}"
+        previous = order[-1]
 
 
 def audit_line_time(block, weeks, runs):
@@ -296,6 +321,7 @@ def audit(folder, hourly_cost, set_up_for, report, freeze_through=None):
     runs = audit_runs(run_list, products, weeks, changeovers, set_up_for, firm)
     frozen_count = list(weeks).index(freeze_through) + 1 if freeze_through else 0
     audit_firm(runs, firm or {}, list(weeks)[:frozen_count])
+    audit_order(runs, weeks, changeovers, set_up_for, list(weeks)[:frozen_count])
     audit_line_time(line_time, weeks, runs)
 
     made = Counter({(run.product, run.week): run.units for run in runs})
