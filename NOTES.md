@@ -28,6 +28,8 @@
     in its order.
 14. With `--csv-through`, every row of my firm.csv comes out once, with its batches unchanged.
 15. With or without `--csv-through`, I'm told of every late order and given every warning.
+16. At any cost, moving one run to another place in its unfrozen week never gives a plan that fits and
+    has fewer changeover minutes.
 
 ## Other rules
 The owner has decided these:

@@ -2,7 +2,8 @@
 
 Decides how much of each product one filling line should make each week, and in what order. It merges
 small runs, pulls work forward out of overloaded weeks and sequences the rest. It looks first for the
-least lateness, and then for the least cost of changeovers plus holding stock.
+least lateness, then for the least cost of changeovers plus holding stock, and then for the fewest
+changeover minutes. So it avoids needless cleaning even when that's free.
 
     stet build -o tmp/run-planner
     tmp/run-planner examples/small --changeover-cost 120
@@ -22,7 +23,9 @@ mistake in the input, and with 3 if the output couldn't be written.
 
 The plan comes from a search, so it's good but may not be the best. Another effort gives another plan,
 whose cost usually differs by a few percent either way, and on a small line by a tenth or more. The
-same input and options always give the same plan.
+same input and options always give the same plan. At any cost or effort, moving one run to another
+place in its week never gives a plan that fits and has fewer changeover minutes, unless that week is
+frozen.
 
 At any `--changeover-cost`, the plan has no more late unit-weeks than the same files and other options
 give at cost 0. To make sure of that, a line that comes out late is planned again with free cleaning,

@@ -218,7 +218,7 @@ fn Draft.best_place(self, product: Size, week: Size) -> (Size, Int) {
   sequence = @sequence(week)
   var best: (Size, Int) = (0, Int.max_value()), previous = @set_up_before(week)
   for place in 0..=sequence.size {
-    next = sequence.get(place) else @next_busy_week(week).map(later => @sequence(later)[0])
+    next = sequence.get(place) else @first_run_after(week)
     var added: Int = @problem.changeover(previous, product)
     if next is some(following) {
       added += @problem.changeover(product, following) - @problem.changeover(previous, following)
@@ -231,12 +231,17 @@ fn Draft.best_place(self, product: Size, week: Size) -> (Size, Int) {
   best
 }
 
-fn Draft.set_up_before(self, week: Size) -> Size? {
+pub fn Draft.set_up_before(self, week: Size) -> Size? {
   for earlier in reverse 0..week {
     if @sequence(earlier).last() is some(product) { return product }
   }
 
   @problem.set_up_for
+}
+
+// Returns the product that the line runs next, once this week is over.
+pub fn Draft.first_run_after(self, week: Size) -> Size? {
+  @next_busy_week(week).map(later => @sequence(later)[0])
 }
 
 fn Draft.next_busy_week(self, week: Size) -> Size? {

@@ -2,6 +2,7 @@
 // is full, the batch is pulled forward to the nearest one with time, and failing that, it's late.
 import ./draft { Draft }
 import ./plan { Run }
+import ./problem { Problem }
 
 // Plans all the unplanned batches that there's time for, and moves no others.
 pub fn load_weeks(edit draft: Draft) {
@@ -26,10 +27,11 @@ fn add_batches(edit draft: Draft, product: Size, week: Size, wanted: Int) {
   if draft.overloaded_week() is none { draft.keep() } else { draft.undo() }
 }
 
-// Gives a new draft the runs of an earlier plan, in their order, for a search to go on from.
-pub fn load_runs(edit draft: Draft, runs: [Run]) {
+// Returns a draft with the runs of an earlier plan, in their order, for a search to go on from.
+pub fn from_runs(problem: Problem, runs: [Run]) -> Draft {
+  var draft = Draft(problem)
   for run in runs {
-    if run.week < draft.problem.frozen_weeks { continue }
+    if run.week < problem.frozen_weeks { continue }
     if not draft.is_fixed(run.product, run.week) {
       draft.shift(run.product, draft.unplanned(), run.week, run.batches)
     }
@@ -39,4 +41,5 @@ pub fn load_runs(edit draft: Draft, runs: [Run]) {
   }
 
   draft.keep()
+  draft
 }

@@ -34,8 +34,7 @@ test "a draft can be given an earlier plan's runs" (seed: u64) {
   problem = each(samples.awkward(seed, 4, 6), samples.awkward_firm(seed, 4, 6))
   plan = planner.solve(problem, 5)
   runs = plan.slots.map(slot => slot.run)
-  var draft = Draft(problem)
-  load_runs(edit draft, runs)
+  var draft = from_runs(problem, runs)
   draft.undo()
   expect draft.runs() == runs
   expect draft.score().lateness == plan.lateness()

@@ -1,4 +1,5 @@
-// Finds a plan for a problem: the least lateness that it can, and then the least cost.
+// Finds a plan for a problem: the least lateness that it can, then the least cost, and then the
+// least cleaning.
 import parallel
 import ./draft { Draft }
 import ./load
@@ -30,8 +31,7 @@ pub fn solve(problem: Problem, effort: Size) -> Plan {
   if priced.lateness() <= free.lateness() { return priced }
 
   // That plan cleans too often for this price, so a shorter search goes on from it.
-  var draft = Draft(problem)
-  load.load_runs(edit draft, free.slots.map(slot => slot.run))
+  draft = load.from_runs(problem, free.slots.map(slot => slot.run))
   cheaper = improve(problem, draft, effort.ceil_div(4))
   if cheaper.lateness() > free.lateness() { panic("the search added lateness") }
   cheaper

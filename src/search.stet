@@ -2,22 +2,25 @@
 // don't, with fewer of those as it goes on. Every draft on the way fits the line's time.
 import random { Rng }
 import ./draft { Draft, Score }
+import ./load
 import ./moves
 import ./plan { Run }
 import ./problem { Problem, Product, to_float }
+import ./sequence
 
 // A planner may write a huge time to mean "never", even for most pairs of products. So no
 // changeover counts for more than a shift toward what's typical.
 const shift_minutes = 8 * 60
 
-// The best runs that a search found. A lower rank is better: it has the lateness, and then the
-// cost.
-pub data Found { rank: (Int, F64), runs: List<Run> }
+// The best runs that a search found. A lower rank is better: it has the lateness, then the cost,
+// and then the changeover minutes.
+pub data Found { rank: (Int, F64, Int), runs: List<Run> }
 
 // How one part of a search judges changes.
 data Stage {
   minute_price: F64,
-  late_price: F64?,  // For a unit-week. If it's none, no saving is worth any lateness.
+  late_price: F64?,             // For a unit-week. If it's none, no saving is worth any lateness.
+  keeps_holding: Bool = false,  // Whether it refuses any change to the cost of holding.
   first_temperature: F64,
   last_temperature: F64,
 }
@@ -37,7 +40,20 @@ pub fn improve(take draft: Draft, seed: u64, late_weight: F64?, steps: Size) -> 
   }
 
   anneal(edit draft, edit best, edit rng, settling(draft.problem), half - spent / 2)
-  best
+  cut_cleaning(draft.problem, best, edit rng, steps)
+}
+
+// Where holding outweighs cleaning, the search has been too coarse to notice a changeover. So this
+// goes on from its best plan, and saves what cleaning it can without holding any more.
+fn cut_cleaning(problem: Problem, take best: Found, edit rng: Rng, steps: Size) -> Found {
+  if typical_cleaning(problem) * minute_cost(problem) <= typical_holding(problem) {
+    var trial = load.from_runs(problem, best.runs)
+    anneal(edit trial, edit best, edit rng, trimming(problem), steps.ceil_div(16))
+  }
+
+  var draft = load.from_runs(problem, best.runs)
+  sequence.improve(edit draft, edit rng, steps / (12 * problem.products.size))
+  Found { rank: rank(draft), runs: draft.runs() }
 }
 
 // Firm runs from an earlier plan can leave the other weeks only just enough time. The stock that's
@@ -83,6 +99,8 @@ fn anneal(edit draft: Draft, edit best: Found, edit rng: Rng, stage: Stage, step
 }
 
 fn Stage.accepts(self, before: Score, after: Score, temperature: F64, edit rng: Rng) -> Bool {
+  if @keeps_holding and holding_millionths(after) != holding_millionths(before) { return false }
+
   var rise = cost(after, @minute_price) - cost(before, @minute_price)
   if @late_price is some(price) {
     rise += price * F64(after.lateness - before.lateness)
@@ -93,9 +111,15 @@ fn Stage.accepts(self, before: Score, after: Score, temperature: F64, edit rng: 
   rise <= 0.0 or rng.float() < (-rise / temperature).exp()
 }
 
-fn rank(draft: Draft) -> (Int, F64) {
-  (draft.score().lateness, cost(draft.score(), minute_cost(draft.problem)))
+// The cost is in sixtieths of a millionth, where it's a whole number, so that ties can be seen.
+fn rank(draft: Draft) -> (Int, F64, Int) {
+  score = draft.score()
+  cleaning = F64(score.changeover_minutes) * F64(draft.problem.changeover_cost.units)
+  (score.lateness, cleaning + 60.0 * holding_millionths(score), score.changeover_minutes)
 }
+
+// This drops the rounding errors of the running total.
+fn holding_millionths(score: Score) -> F64 { (score.holding_cost * 1_000_000.0).round() }
 
 fn cost(score: Score, minute_price: F64) -> F64 {
   F64(score.changeover_minutes) * minute_price + score.holding_cost
@@ -126,6 +150,17 @@ fn settling(problem: Problem) -> Stage {
   }
 }
 
+fn trimming(problem: Problem) -> Stage {
+  scale = positive_or_one(typical_cleaning(problem))
+  Stage {
+    minute_price: 1.0,
+    late_price: none,
+    keeps_holding: true,
+    first_temperature: 0.2 * scale,
+    last_temperature: 0.02 * scale,
+  }
+}
+
 // Even where cleaning is free, it takes time that a crowded line needs. So a minute is worth at
 // least what it costs to hold that minute's output for a couple of weeks.
 fn minute_worth(problem: Problem) -> F64 {
@@ -136,13 +171,20 @@ fn minute_worth(problem: Problem) -> F64 {
 // Returns about how much one change can save: a changeover, or a week of holding a batch. If that's
 // put too high, the search never settles, so a few huge numbers mustn't decide it.
 fn typical_saving(problem: Problem, minute_price: F64) -> F64 {
+  positive_or_one(max(typical_cleaning(problem) * minute_price, typical_holding(problem)))
+}
+
+// Returns the minutes of a changeover.
+fn typical_cleaning(problem: Problem) -> F64 {
   others = F64(max(problem.products.size - 1, 1))
-  cleaning = typical(problem, product => {
+  typical(problem, product => {
     F64(product.changeover_to.sum(minutes => min(minutes, shift_minutes))) / others
   })
+}
 
-  holding = typical(problem, product => F64(product.batch_size) * to_float(product.holding_cost))
-  positive_or_one(max(cleaning * minute_price, holding))
+// Returns the cost of holding a batch for a week.
+fn typical_holding(problem: Problem) -> F64 {
+  typical(problem, product => F64(product.batch_size) * to_float(product.holding_cost))
 }
 
 // Where nothing costs anything, any scale will do.
