@@ -1,5 +1,6 @@
 """Writes a planner's files, and runs the built program on them."""
 import os
+import shutil
 import subprocess
 
 from audit import alerts, audit, next_firm
@@ -25,6 +26,17 @@ def add_unordered_product(folder, name, batch_size, holding_cost, changeover):
     times.append([name, *(changeover for _ in times[1:]), 0])
     for table, rows in ("products", products), ("demand", demand), ("changeovers", times):
         write_table(folder, table, rows[0], rows[1:])
+
+
+def write_drinks_cycle(folder):
+    """Writes drinks with ample time, and "never" but within a family or to the next in one cycle."""
+    drinks = os.path.join(os.path.dirname(os.path.abspath(__file__)), "..", "examples", "drinks")
+    shutil.copytree(drinks, folder)
+    write_table(folder, "weeks", ["week", "minutes"], [[f"W{i:02}", 7200] for i in range(2, 15)])
+    header, *rows = read_rows(folder, "changeovers")
+    for a, row in enumerate(rows):
+        row[1:] = [9999 if (b // 5 - a // 5) % 6 > 1 else time for b, time in enumerate(row[1:])]
+    write_table(folder, "changeovers", header, rows)
 
 
 def command(folder, hourly_cost, *options, set_up_for=None, freeze_through=None):
