@@ -2,6 +2,7 @@
 // a batch expire or changes a firm row or a frozen week, but any may overload a week or make demand
 // late.
 import random { Rng }
+import ./detour
 import ./draft { Draft }
 
 // How many more changes may follow one that overloads a week, to make it fit.
@@ -95,7 +96,31 @@ fn catch_up(edit draft: Draft, edit rng: Rng, due: Size) {
     else => min(missing, draft.room_for(product, to))
   }
 
+  // If a new run has the time to fill, only its changeovers can keep it out.
+  filling = draft.problem.products[product].run_minutes(count)
+  may_detour = draft.batches(product, to) == 0 and filling <= draft.idle(to)
   shift_up_to(edit draft, product, from, to, count)
+  if may_detour and draft.overloaded_week() is not none { add_detours(edit draft, to) }
+}
+
+// Where most changeovers are "never", a new run may only fit along with several others, which lead
+// to it and on from it. None of those would fit alone, so they're all added in one change.
+fn add_detours(edit draft: Draft, week: Size) {
+  order = detour.sequence(draft, week)
+  if order.size == draft.sequence(week).size { return }
+
+  for product in order {
+    if draft.sequence(week).has(product) { continue }
+    from = detour.source(draft, product, week) else panic("a detour's products have a source")
+    shift_up_to(edit draft, product, from, week, 1)
+  }
+
+  draft.reorder(
+    week,
+    (edit sequence) => sequence.sort_by(
+      product => order.find(product) else panic("the order has every run")
+    ),
+  )
 }
 
 // Moves work out of an overloaded week, often to the `origin` of the change, as an exchange.

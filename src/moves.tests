@@ -17,7 +17,8 @@ fn holding_cost(plan: Plan) -> F64 {
 // The planner only checks the draft that it ends with. This checks those on the way, which could
 // each be the last on some other input, and keeps bad changes too, to reach more of them.
 test "a change that fits gives a plan that passes the check, with the draft's score" (seed: u64) {
-  problem = each(samples.awkward(seed, 4, 5), samples.awkward_firm(seed, 4, 5))
+  line = each(samples.awkward(seed, 4, 5), samples.awkward_firm(seed, 4, 5))
+  problem = each(line, samples.with_nevers(seed, line))
   firm_holding_cost = holding_cost(Plan(problem, samples.firm_runs_alone(problem)))
   var draft = Draft(problem), rng = random.new(seed)
   load.load_weeks(edit draft)

@@ -40,7 +40,8 @@ test "a product that keeps is pulled forward to make time for one that doesn't" 
 }
 
 test "any problem gets a plan that obeys the rules" (seed: u64) {
-  problem = each(samples.awkward(seed, 4, 6), samples.awkward_firm(seed, 4, 6))
+  line = each(samples.awkward(seed, 4, 6), samples.awkward_firm(seed, 4, 6))
+  problem = each(line, samples.with_nevers(seed, line))
   expect solve(problem, 20).problem == problem
 }
 

@@ -2,6 +2,10 @@
 
 pub const minutes_per_week = 7 * 24 * 60
 
+// A planner may write a huge time to mean "never", even for most pairs of products. The search
+// suspects that of any changeover that's longer than a shift.
+pub const shift_minutes = 8 * 60
+
 // The upper limits are far beyond any real line. They keep the totals within an Int.
 pub type Units = Int where 0 <= it <= 1_000_000_000
 pub type BatchSize = Int where 1 <= it <= 1_000_000_000

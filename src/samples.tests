@@ -97,3 +97,21 @@ pub fn awkward_firm(seed: u64, product_count: Size, week_count: Size) -> Problem
   if rng.chance(0.5) { line.frozen_weeks = rng.below(week_count) }
   line
 }
+
+// Returns the line with "never" for about half its changeovers, but for those that its firm runs
+// need when nothing else is made.
+pub fn with_nevers(seed: u64, take line: Problem) -> Problem {
+  var rng = random.new(seed), needed = List<(Size?, Size)>(), previous = line.set_up_for
+  for run in firm_runs_alone(line) {
+    needed.push((previous, run.product))
+    previous = run.product
+  }
+
+  for from, edit item in line.products {
+    for to, edit minutes in item.changeover_to {
+      if to != from and not needed.has((from, to)) and rng.chance(0.5) { minutes = 9999 }
+    }
+  }
+
+  line
+}

@@ -5,12 +5,8 @@ import ./draft { Draft, Score }
 import ./load
 import ./moves
 import ./plan { Run }
-import ./problem { Problem, Product, to_float }
+import ./problem { Problem, Product, shift_minutes, to_float }
 import ./sequence
-
-// A planner may write a huge time to mean "never", even for most pairs of products. So no
-// changeover counts for more than a shift toward what's typical.
-const shift_minutes = 8 * 60
 
 // The best runs that a search found. A lower rank is better: it has the lateness, then the cost,
 // and then the changeover minutes.
@@ -174,7 +170,7 @@ fn typical_saving(problem: Problem, minute_price: F64) -> F64 {
   positive_or_one(max(typical_cleaning(problem) * minute_price, typical_holding(problem)))
 }
 
-// Returns the minutes of a changeover.
+// Returns the minutes of a changeover, where a "never" counts for no more than a shift.
 fn typical_cleaning(problem: Problem) -> F64 {
   others = F64(max(problem.products.size - 1, 1))
   typical(problem, product => {

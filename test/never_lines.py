@@ -41,8 +41,9 @@ def write_line(folder, rng):
     return names
 
 
+# The last line comes out late if a detour takes the only batch of a run in the next week's round.
 late = []
-for seed in range(200):
+for seed in *range(200), 2006:
     rng = random.Random(seed)
     set_up_for = rng.choice([None, *write_line("line", rng)])
     lateness, _ = plan("line", [0, 50, 150, 500][seed % 4], "--effort", "1000", set_up_for=set_up_for)
