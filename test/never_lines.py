@@ -41,9 +41,10 @@ def write_line(folder, rng):
     return names
 
 
-# The last line comes out late if a detour takes the only batch of a run in the next week's round.
+# Seed 1755 is late unless a search goes back to its least late plan. So was 2006, when a detour took
+# the only batch of a run in the next week's round.
 late = []
-for seed in *range(200), 2006:
+for seed in *range(200), 1755, 2006:
     rng = random.Random(seed)
     set_up_for = rng.choice([None, *write_line("line", rng)])
     lateness, _ = plan("line", [0, 50, 150, 500][seed % 4], "--effort", "1000", set_up_for=set_up_for)
