@@ -36,6 +36,13 @@ pub fn improve(take draft: Draft, seed: u64, late_weight: F64?, steps: Size) -> 
   }
 
   anneal(edit draft, edit best, edit rng, settling(draft.problem), half - spent / 2)
+
+  // Exploring may have passed through a less late plan, and then got stuck away from it.
+  if 0 < best.rank.0 < draft.score().lateness {
+    var resumed = load.from_runs(draft.problem, best.runs)
+    anneal(edit resumed, edit best, edit rng, settling(draft.problem), steps.ceil_div(16))
+  }
+
   cut_cleaning(draft.problem, best, edit rng, steps)
 }
 
