@@ -1,12 +1,7 @@
 # Notes
 
 ## Open questions for the owner
-- **Should a firm.csv that `--csv-through` printed always be accepted?** The refusals stay as they
-  were, so in two cases the rows are printed as asked and the replan then refuses them, with exit code 2:
-  - A later week's firm runs are judged from the last firm run before them, which may now be another
-    product. Say that firm cola fills W3 to the minute, and the plan has water in W1 and cola in W2.
-    Saved through W1, W3 no longer fits, as it needs a changeover from water. Saved through W2, it does.
-  - A planned run may have over a billion batches, which is more than a row of firm.csv may have.
+None.
 
 ## Rules that must always hold
 1. The stock adds up: opening stock plus production minus shipments is closing stock, for every
@@ -51,6 +46,11 @@ The owner has decided these:
 - A firm.csv with no header is refused as empty. One with just the header has no rows.
 - A replan doesn't start from the earlier plan, so it may be late where that one was on time.
 - `--csv-through` plans as usual, freezes nothing and prints only CSV on standard output.
+- A firm.csv that `--csv-through` printed is judged like any other, so the replan may refuse it.
+- Even a small line, or one with idle time, may be later than the best plan.
+- A stray comma goes unnoticed if every row has one and ends in a blank.
+- Drinks with 7,200 minutes a week, whose families may only run in one cycle, is on time at the default
+  effort, from any setup, at costs 0, 50, 150 and 500.
 
 These fill in the rest:
 - Demand is due by the end of its week, and what's made in a week can ship in that week.

@@ -30,8 +30,11 @@ frozen.
 At any `--changeover-cost`, the plan has no more late unit-weeks than the same files and other options
 give at cost 0. To make sure of that, a line that comes out late is planned again with free cleaning,
 so it usually takes two to three times as long, and sometimes more. That limit may not be the least
-possible lateness. So before you accept a late plan on a line that's nearly full, try a higher
-`--effort` or another cost.
+possible lateness. **Even a small line, or one with idle time, can be later than the best plan.** So
+before you accept a late plan, try a higher `--effort` or another cost, or make a run firm.
+
+To rule out a changeover, give it more minutes than any week has, such as 9999. The plan may then make
+a batch of other products early, just to get from one run to the next.
 
 The plan may end with part of a batch left over, or more after firm runs. If average demand wouldn't sell
 a run's leftovers in date, a warning under the projected stock says how much would expire. A run's
@@ -64,6 +67,10 @@ header, and so is any column after the first that has neither a heading nor a va
 | `opening_weeks_left` | Optional. The weeks in which the opening stock may still ship. The default is the whole shelf life. |
 
 Any other column in products.csv is refused, so that a misspelled `opening_weeks_left` isn't ignored.
+
+Write numbers without commas. A stray one, as in 1,200, is refused because its row has an extra cell.
+But **it goes unnoticed if every row has one and ends in a blank,** which is likely only with one product.
+Under `product,W1,W2`, the row `cola,1,200,` is read as 1 in W1 and 200 in W2.
 
 Minutes go up to 10,080, which is a whole week, and other numbers up to a billion.
 
@@ -98,12 +105,17 @@ Besides a mistake in the file, two things are refused, with exit code 2:
 
 ## Freezing the first weeks
 Once you're happy with a report, run the same command with `--csv-through`. Save what it prints under
-another name, move that to firm.csv, and replan with `--freeze-through`:
+another name, keep a copy of any firm.csv that you have, move the new one into its place, and replan
+with `--freeze-through`:
 
     cp -r examples/drinks tmp/line
     tmp/run-planner tmp/line --changeover-cost 150 --set-up-for milk-whole
     tmp/run-planner tmp/line --changeover-cost 150 --set-up-for milk-whole \
-      --csv-through W03 > tmp/next.csv && mv tmp/next.csv tmp/line/firm.csv
+      --csv-through W03 > tmp/next.csv &&
+      if [ -e tmp/line/firm.csv ]; then
+        cp tmp/line/firm.csv "tmp/line/firm-$(date +%Y%m%d-%H%M%S).csv"
+      fi &&
+      mv tmp/next.csv tmp/line/firm.csv
     tmp/run-planner tmp/line --changeover-cost 150 --set-up-for milk-whole --freeze-through W03
 
 Never send the output straight to firm.csv, since the shell would empty that file before it's read.
@@ -126,11 +138,12 @@ code is still 0, so read them before you freeze the plan. If they can't be writt
 doesn't start from that plan. Making more weeks firm can cure that. Five of fifteen drinks replans were
 late with two weeks frozen. With six weeks firm and two frozen, those five were on time. For that, use
 `--csv-through W07` above, and still `--freeze-through W03`. Those weeks have to come from the earlier
-plan, so keep a copy of any firm.csv that you replace until you've seen the replan.
+plan, so first put back the copy of the old firm.csv, or remove the new one if there was none.
 
-The new firm.csv is judged like any other. So a later week that your firm runs nearly fill can be
-refused, if it now has a longer changeover from the last saved run. Saving through that week cures it.
-A run of over a billion batches is printed too, but firm.csv refuses it.
+**The replan can refuse a printed firm.csv,** with exit code 2, since it's judged like any other:
+- A later week that your firm runs nearly fill may no longer fit, if it now has a longer changeover
+  from the last saved run. Put back the copy of the old firm.csv, and save through that week.
+- A run of over a billion batches is printed too, but a row of firm.csv may not have that many.
 
 ## How far it can be trusted
 Lateness is counted in unit-weeks: one for each unit that's overdue at the end of each week.
@@ -145,8 +158,8 @@ Lateness is counted in unit-weeks: one for each unit that's overdue at the end o
 **Proved** of the late list, for any plan (src/late.stet):
 - It has every product and week whose demand doesn't all ship in that week, once each, and nothing
   else. The late units, and the weeks in which they ship, are right if older orders ship first.
-- The report's late table is given a row for each of those, with its week, product and late units
-  (src/report.stet).
+- The late table is given a row for each of those, with its week, product and late units. That table
+  is in the report, and in the text for standard error that goes with a CSV (src/report.stet).
 
 **Proved** of the rows that are chosen for `--csv-through` (src/next_firm.stet):
 - The runs for the weeks that are saved are exactly the plan's, in its order.
@@ -170,7 +183,8 @@ takes that and makes it cheaper, and would stop and print no plan if that added 
 plan's late unit-weeks, for this rule and for the totals, is only tested.
 
 **Proved** of the command, if it reads the files and exits with 0 (src/main.stet): it prints one report
-or CSV and nothing else, and makes that from a checked plan for the problem that it read.
+or CSV and nothing else on standard output, and makes that from a checked plan for the problem that it
+read. With a CSV, it has also written the same plan's text for standard error, unless that's empty.
 
 **Where the proofs stop.**
 - They start from the problem as it was read, and don't say that it matches the files.
@@ -190,7 +204,10 @@ or CSV and nothing else, and makes that from a checked plan for the problem that
 - That `--csv-through` prints the rows above, through the week that you named, and no others. Also the
   order of the rest of firm.csv, and that the plan is the same as without the option. The audit works
   out the whole CSV from the report, for the small lines, the drinks example and a year of firm rows.
-  Quoting has its own tests.
+  Quoting has its own tests. On each of those runs, standard error has to have just the report's
+  warnings and late list.
+- That no run has a place in its unfrozen week that fits and takes less cleaning. The audit tries every
+  such move on each plan that it's given, and so does a test on generated lines, at any cost.
 - That just the firm runs described above are refused, and that all others get a plan.
 - That the check accepts good plans. Its rules about stock are compared with a model that dates each
   unit.
@@ -199,5 +216,8 @@ or CSV and nothing else, and makes that from a checked plan for the problem that
   time or holding cost doesn't spoil a plan that has no use for it, and that one nearly full line is
   on time at a fair cost when cleaning is dear. And that the drinks example, with its first two weeks
   frozen as they were planned, is on time and at most 5% dearer.
+- That thirty products are well sequenced where holding outweighs cleaning, or cleaning is free.
+- That lines with ample time and few allowed changeovers are on time: about 200 drawn ones, and drinks
+  with its families in one cycle. slow/every_cycle.py, which is run by hand, tries that from every setup.
 
 NOTES.md has the decisions that the specification left open.
