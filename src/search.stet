@@ -54,8 +54,11 @@ fn cut_cleaning(problem: Problem, take best: Found, edit rng: Rng, steps: Size) 
     anneal(edit trial, edit best, edit rng, trimming(problem), steps.ceil_div(16))
   }
 
+  // A try at a week's order looks at each pair of its runs. This keeps it to a small part of the
+  // time.
+  steps_per_try = 100 + problem.products.size * problem.products.size
   var draft = load.from_runs(problem, best.runs)
-  sequence.improve(edit draft, edit rng, steps / (12 * problem.products.size))
+  sequence.improve(edit draft, edit rng, steps / steps_per_try)
   Found { rank: rank(draft), runs: draft.runs() }
 }
 

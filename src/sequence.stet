@@ -3,9 +3,14 @@
 // afterward.
 import random { Rng }
 import ./draft { Draft }
+import ./problem { Problem }
 
 // Exchanges two neighboring groups of a week's runs, start..middle and middle..end.
 data Swap { start: Size, middle: Size, end: Size }
+
+// A week's order, with the products that the line runs before and after it. Gap 0 comes before its
+// first run, and gap `runs.size` after its last.
+data Order { problem: read Problem, before: Size?, runs: [Size], after: Size? }
 
 // Makes about `tries` tries at a week's order. Afterward, no run can move to a place in its week
 // that fits and takes less cleaning, unless that week is frozen.
@@ -44,7 +49,7 @@ fn rearrange(edit draft: Draft, edit rng: Rng, weeks: [Size]) {
 
   for at, week in weeks {
     next = if at == weeks.size - 1 { draft.first_run_after(week) } else { none }
-    while saving_swap(draft, week, next) is some(swap) { apply(edit draft, week, swap) }
+    while order(draft, week, next).saving_swap() is some(swap) { apply(edit draft, week, swap) }
   }
 
   keep_if_within(edit draft, before)
@@ -52,12 +57,15 @@ fn rearrange(edit draft: Draft, edit rng: Rng, weeks: [Size]) {
 
 fn move_single_runs(edit draft: Draft, week: Size) {
   size = draft.sequence(week).size
+  next = draft.first_run_after(week)
   for start in 0..size {
     for end in start + 2..=size {
       for middle in [start + 1, end - 1] {
+        if order(draft, week, next).saving(start, middle, end) <= 0 { continue }
+
         before = draft.score().changeover_minutes
         apply(edit draft, week, Swap { start, middle, end })
-        keep_if_within(edit draft, before - 1)
+        keep_if_within(edit draft, before)
       }
     }
   }
@@ -78,35 +86,41 @@ fn keep_if_within(edit draft: Draft, minutes: Int) {
   }
 }
 
-// Returns a swap that saves cleaning, if the week is followed by a run of `next`. It may not fit.
-//
-// A swap cuts the week at three gaps, and joins what's before each to what's after the next one
-// round. If it saves time then so does one of those joins, so only such joins are followed up.
-fn saving_swap(draft: Draft, week: Size, next: Size?) -> Swap? {
-  runs = draft.sequence(week)
-  gaps = runs.size + 1
-  set_up_for = draft.set_up_before(week)
-  var joins = List<Int>.filled(gaps * gaps, 0)
-  for from in 0..gaps {
-    before = if from == 0 { set_up_for } else { runs[from - 1] }
-    for to in 0..gaps {
-      if (runs.get(to) else next) is some(after) {
-        joins[from * gaps + to] = draft.problem.changeover(before, after)
-      }
-    }
+fn order(draft: Draft, week: Size, after: Size?) -> Order {
+  Order {
+    problem: draft.problem,
+    before: draft.set_up_before(week),
+    runs: draft.sequence(week),
+    after,
   }
+}
 
-  for first in 0..gaps {
-    for second in 0..gaps {
-      saved = joins[first * gaps + first] - joins[first * gaps + second]
-      if saved <= 0 { continue }
+// Returns the changeover from what's before one gap to what's after another.
+fn Order.join(self, from: Size, to: Size) -> Int {
+  next = (@runs.get(to) else @after) else return 0
+  @problem.changeover(if from == 0 { @before } else { @runs[from - 1] }, next)
+}
+
+// A swap cuts the week at three gaps, and joins each to the next one round. Returns the minutes
+// that it saves.
+fn Order.saving(self, first: Size, second: Size, third: Size) -> Int {
+  removed = @join(first, first) + @join(second, second) + @join(third, third)
+  removed - @join(first, second) - @join(second, third) - @join(third, first)
+}
+
+// Returns a swap that saves cleaning, though it may not fit. One of its three joins has to be
+// quicker than the changeover that it replaces, so only such joins are followed up.
+fn Order.saving_swap(self) -> Swap? {
+  for first in 0..=@runs.size {
+    now = @join(first, first)
+    for second in 0..=@runs.size {
+      if @join(first, second) >= now { continue }
 
       var third = second
       loop {
-        third = if third + 1 == gaps { 0 } else { third + 1 }
+        third = if third == @runs.size { 0 } else { third + 1 }
         if third == first { break }
-        removed = joins[second * gaps + second] + joins[third * gaps + third]
-        if saved + removed > joins[second * gaps + third] + joins[third * gaps + first] {
+        if @saving(first, second, third) > 0 {
           cuts = [first, second, third].sorted()
           return Swap { start: cuts[0], middle: cuts[1], end: cuts[2] }
         }
