@@ -1,23 +1,33 @@
 // These tests run the real main on a simulated machine.
 import server/scenarios { CommandResult, read_file, run_command, start_command, write_file }
 
-const products = """
-  product,units_per_hour,batch_size,shelf_life_weeks,holding_cost,opening_stock
-  cola,100,100,8,0.10,0
-  """
+const product_columns =
+  "product,units_per_hour,batch_size,shelf_life_weeks,holding_cost,opening_stock"
 
-fn with_files(scene: fn()) {
-  scenarios.run(
-    main,
-    autostart: false,
-    files: [
-      ("in/products.csv", "{products}\nlime,100,100,8,0.10,0\n"),
-      ("in/weeks.csv", "week,minutes\nW1,200\n"),
-      ("in/demand.csv", "product,W1\ncola,100\nlime,0\n"),
-      ("in/changeovers.csv", "from,cola,lime\ncola,,150\nlime,45,\n"),
-    ],
-    scene,
-  )
+// Runs a scene with the line's files in the folder "in".
+fn with_line(line: Sheets, scene: fn()) {
+  scenarios.run(main, autostart: false, () => {
+    write_file("in/products.csv", line.products)
+    write_file("in/weeks.csv", line.weeks)
+    write_file("in/demand.csv", line.demand)
+    write_file("in/changeovers.csv", line.changeovers)
+    if line.firm is some(text) { write_file("in/firm.csv", text) }
+    scene()
+  })
+}
+
+const cola_and_lime = Sheets {
+  products: "{product_columns}\ncola,100,100,8,0.10,0\nlime,100,100,8,0.10,0\n",
+  weeks: "week,minutes\nW1,200\n",
+  demand: "product,W1\ncola,100\nlime,0\n",
+  changeovers: "from,cola,lime\ncola,,150\nlime,45,\n",
+}
+
+const just_cola = Sheets {
+  products: "{product_columns}\ncola,100,100,8,0.10,0\n",
+  weeks: "week,minutes\nW1,600\nW2,600\n",
+  demand: "product,W1,W2\ncola,100,200\n",
+  changeovers: "from,cola\ncola,\n",
 }
 
 fn refusal(message: Str) -> CommandResult {
@@ -25,7 +35,7 @@ fn refusal(message: Str) -> CommandResult {
 }
 
 test "prints a plan, from a clean line or from the product that it's set up for" with scenarios {
-  with_files(() => {
+  with_line(cola_and_lime, () => {
     clean = run_command("in --changeover-cost 80")
     expect clean.exit_code == 0 and clean.stderr == ""
     expect clean.stdout.contains("W1    cola           1    100           0      0   60\n")
@@ -37,8 +47,7 @@ test "prints a plan, from a clean line or from the product that it's set up for"
 }
 
 test "late demand is part of the plan, and not an error" with scenarios {
-  with_files(() => {
-    write_file("in/demand.csv", "product,W1\ncola,450\nlime,0\n")
+  with_line(Sheets { ..cola_and_lime, demand: "product,W1\ncola,450\nlime,0\n" }, () => {
     outcome = run_command("in --changeover-cost 80")
     expect outcome.exit_code == 0
     expect outcome.stdout.contains("W1   cola         450   150  150 not in this plan\n")
@@ -46,7 +55,7 @@ test "late demand is part of the plan, and not an error" with scenarios {
 }
 
 test "a mistake in the input prints no plan" with scenarios {
-  with_files(() => {
+  with_line(cola_and_lime, () => {
     expect run_command("in").exit_code == 2
     expect run_command("in --changeover-cost=-1").exit_code == 2
     expect run_command("out --changeover-cost 80")
@@ -54,14 +63,14 @@ test "a mistake in the input prints no plan" with scenarios {
     expect run_command("in --changeover-cost 80 --set-up-for tea")
       == refusal(`products.csv: there's no "tea" for --set-up-for`)
 
-    write_file("in/products.csv", products)
+    write_file("in/products.csv", just_cola.products)
     expect run_command("in --changeover-cost 80")
       == refusal(`demand.csv: the row "lime" isn't in products.csv`)
   })
 }
 
 test "a reader that goes away ends the tool with 141" with scenarios {
-  with_files(() => {
+  with_line(cola_and_lime, () => {
     process = start_command("in --changeover-cost 80")
     process.close_output()
     expect process.wait_for_exit(1m) == 141
@@ -69,8 +78,7 @@ test "a reader that goes away ends the tool with 141" with scenarios {
 }
 
 test "a firm.csv with no rows adds its column, and lets weeks be frozen idle" with scenarios {
-  with_files(() => {
-    write_file("in/firm.csv", "week,product,batches\n")
+  with_line(Sheets { ..cola_and_lime, firm: "week,product,batches\n" }, () => {
     expect run_command("in --changeover-cost 80").stdout
       .contains("start  end  firm\nW1    cola           1    100           0      0   60    no\n")
     expect run_command("in --changeover-cost 80 --freeze-through W1").stdout.contains("No runs.\n")
@@ -78,7 +86,7 @@ test "a firm.csv with no rows adds its column, and lets weeks be frozen idle" wi
 }
 
 test "--freeze-through needs a firm.csv, and a week of the plan" with scenarios {
-  with_files(() => {
+  with_line(cola_and_lime, () => {
     expect run_command("in --changeover-cost 80 --freeze-through W1")
       == refusal("firm.csv: there's no such file, and --freeze-through needs one")
 
@@ -89,8 +97,7 @@ test "--freeze-through needs a firm.csv, and a week of the plan" with scenarios 
 }
 
 test "firm runs are judged from --set-up-for" with scenarios {
-  with_files(() => {
-    write_file("in/firm.csv", "week,product,batches\nW1,lime,1\n")
+  with_line(Sheets { ..cola_and_lime, firm: "week,product,batches\nW1,lime,1\n" }, () => {
     expect run_command("in --changeover-cost 80").exit_code == 0
     expect run_command("in --changeover-cost 80 --set-up-for cola") == refusal(
       `firm.csv: the firm runs in "W1" don't fit in the order of their rows: `
@@ -99,33 +106,27 @@ test "firm runs are judged from --set-up-for" with scenarios {
   })
 }
 
-// Runs a scene on a line with firm runs. Each product fills a batch of 100 in an hour, and `lives`
-// has its name and its shelf life.
-fn with_firm_line(
-  lives: [(Text, Int)],
-  weeks: Str,
-  demand: Str,
-  changeovers: Str,
-  firm_rows: Str,
-  scene: fn(),
-) {
-  rows = lives.map(((name, life)) => "{name},100,100,{life},0.1,0\n").join("")
-  with_files(() => {
-    write_file("in/products.csv", "{products.lines()[0]}\n{rows}")
-    write_file("in/weeks.csv", "week,minutes\n{weeks}")
-    write_file("in/demand.csv", demand)
-    write_file("in/changeovers.csv", changeovers)
-    write_file("in/firm.csv", "week,product,batches\n{firm_rows}")
-    scene()
-  })
+const water_cola_and_milk = Sheets {
+  products: "{product_columns}\n"
+    + "water,100,100,26,0.1,0\ncola,100,100,26,0.1,0\nmilk,100,100,3,0.1,0\n",
+  weeks: "week,minutes\nW1,600\nW2,600\n",
+  demand: "product,W1,W2\nwater,100,0\ncola,0,100\nmilk,100,200\n",
+  changeovers: "from,water,cola,milk\nwater,,10,40\ncola,50,,20\nmilk,120,90,\n",
+}
+
+const cola_and_milk = Sheets {
+  products: "{product_columns}\ncola,100,100,26,0.1,0\nmilk,100,100,2,0.1,0\n",
+  weeks: "week,minutes\nW1,600\nW2,600\nW3,600\n",
+  demand: "product,W1,W2,W3\ncola,100,100,0\nmilk,100,100,0\n",
+  changeovers: "from,cola,milk\ncola,,20\nmilk,90,\n",
 }
 
 test "firm runs are kept, put in the best order, and planned around" with scenarios {
-  lives: List<(Text, Int)> = [("water", 26), ("cola", 26), ("milk", 3)]
-  weeks = "W1,600\nW2,600\n"
-  demand = "product,W1,W2\nwater,100,0\ncola,0,100\nmilk,100,200\n"
-  changeovers = "from,water,cola,milk\nwater,,10,40\ncola,50,,20\nmilk,120,90,\n"
-  rows = "W1,milk,2\nW1,water,1\nW2,cola,0\n"
+  line = Sheets {
+    ..water_cola_and_milk,
+    firm: "week,product,batches\nW1,milk,2\nW1,water,1\nW2,cola,0\n",
+  }
+
   stdout = """
     RUN LIST (times are line minutes from the start of the week)
     week  product  batches  units  changeover  start  end  firm
@@ -161,17 +162,18 @@ test "firm runs are kept, put in the best order, and planned around" with scenar
 
     """
 
-  with_firm_line(lives, weeks, demand, changeovers, rows, () => {
+  with_line(line, () => {
     expect run_command("in --changeover-cost 60") == CommandResult { exit_code: 0, stdout }
   })
 }
 
 test "a frozen week has just its firm runs in row order, even if an order is late" with scenarios {
-  lives: List<(Text, Int)> = [("water", 26), ("cola", 26), ("milk", 3)]
-  weeks = "W1,600\nW2,600\n"
-  demand = "product,W1,W2\nwater,100,100\ncola,100,0\nmilk,100,0\n"
-  changeovers = "from,water,cola,milk\nwater,,10,40\ncola,50,,20\nmilk,120,90,\n"
-  rows = "W1,milk,1\nW2,water,1\nW1,water,1\n"
+  line = Sheets {
+    ..water_cola_and_milk,
+    demand: "product,W1,W2\nwater,100,100\ncola,100,0\nmilk,100,0\n",
+    firm: "week,product,batches\nW1,milk,1\nW2,water,1\nW1,water,1\n",
+  }
+
   stdout = """
     RUN LIST (times are line minutes from the start of the week)
     week  product  batches  units  changeover  start  end  firm
@@ -208,18 +210,14 @@ test "a frozen week has just its firm runs in row order, even if an order is lat
 
     """
 
-  with_firm_line(lives, weeks, demand, changeovers, rows, () => {
+  with_line(line, () => {
     expect run_command("in --changeover-cost 60 --set-up-for cola --freeze-through W1")
       == CommandResult { exit_code: 0, stdout }
   })
 }
 
 test "an early order gets its batch, unless that would leave a firm run to expire" with scenarios {
-  lives: List<(Text, Int)> = [("cola", 26), ("milk", 2)]
-  weeks = "W1,600\nW2,600\nW3,600\n"
-  demand = "product,W1,W2,W3\ncola,100,100,0\nmilk,100,100,0\n"
-  changeovers = "from,cola,milk\ncola,,20\nmilk,90,\n"
-  rows = "W2,milk,2\nW2,cola,2\n"
+  line = Sheets { ..cola_and_milk, firm: "week,product,batches\nW2,milk,2\nW2,cola,2\n" }
   stdout = """
     RUN LIST (times are line minutes from the start of the week)
     week  product  batches  units  changeover  start  end  firm
@@ -256,17 +254,20 @@ test "an early order gets its batch, unless that would leave a firm run to expir
 
     """
 
-  with_firm_line(lives, weeks, demand, changeovers, rows, () => {
+  with_line(line, () => {
     expect run_command("in --changeover-cost 60") == CommandResult { exit_code: 0, stdout }
   })
 }
 
 test "each firm run's leftovers get a warning" with scenarios {
-  lives: List<(Text, Int)> = [("milk", 4)]
-  weeks = "W1,600\nW2,600\nW3,600\nW4,600\n"
-  demand = "product,W1,W2,W3,W4\nmilk,0,50,50,50\n"
-  changeovers = "from,milk\nmilk,\n"
-  rows = "W4,milk,1\nW2,milk,2\nW3,milk,1\n"
+  line = Sheets {
+    products: "{product_columns}\nmilk,100,100,4,0.1,0\n",
+    weeks: "week,minutes\nW1,600\nW2,600\nW3,600\nW4,600\n",
+    demand: "product,W1,W2,W3,W4\nmilk,0,50,50,50\n",
+    changeovers: "from,milk\nmilk,\n",
+    firm: "week,product,batches\nW4,milk,1\nW2,milk,2\nW3,milk,1\n",
+  }
+
   stdout = """
     RUN LIST (times are line minutes from the start of the week)
     week  product  batches  units  changeover  start  end  firm
@@ -304,17 +305,19 @@ test "each firm run's leftovers get a warning" with scenarios {
 
     """
 
-  with_firm_line(lives, weeks, demand, changeovers, rows, () => {
+  with_line(line, () => {
     expect run_command("in --changeover-cost 60") == CommandResult { exit_code: 0, stdout }
   })
 }
 
+const full_to_the_minute = Sheets {
+  ..cola_and_milk,
+  weeks: "week,minutes\nW1,600\nW2,0\nW3,210\n",
+  demand: "product,W1,W2,W3\ncola,0,0,200\nmilk,100,0,0\n",
+  firm: "week,product,batches\nW1,milk,1\nW3,cola,2\n",
+}
+
 test "every week may be frozen, and firm runs may fill one to the minute" with scenarios {
-  lives: List<(Text, Int)> = [("cola", 26), ("milk", 2)]
-  weeks = "W1,600\nW2,0\nW3,210\n"
-  demand = "product,W1,W2,W3\ncola,0,0,200\nmilk,100,0,0\n"
-  changeovers = "from,cola,milk\ncola,,20\nmilk,90,\n"
-  rows = "W1,milk,1\nW3,cola,2\n"
   stdout = """
     RUN LIST (times are line minutes from the start of the week)
     week  product  batches  units  changeover  start  end  firm
@@ -349,19 +352,14 @@ test "every week may be frozen, and firm runs may fill one to the minute" with s
 
     """
 
-  with_firm_line(lives, weeks, demand, changeovers, rows, () => {
+  with_line(full_to_the_minute, () => {
     expect run_command("in --changeover-cost 60 --freeze-through W3")
       == CommandResult { exit_code: 0, stdout }
   })
 }
 
 test "firm runs that are a minute too long are refused" with scenarios {
-  lives: List<(Text, Int)> = [("cola", 26), ("milk", 2)]
-  weeks = "W1,600\nW2,0\nW3,209\n"
-  demand = "product,W1,W2,W3\ncola,0,0,200\nmilk,100,0,0\n"
-  changeovers = "from,cola,milk\ncola,,20\nmilk,90,\n"
-  rows = "W1,milk,1\nW3,cola,2\n"
-  with_firm_line(lives, weeks, demand, changeovers, rows, () => {
+  with_line(Sheets { ..full_to_the_minute, weeks: "week,minutes\nW1,600\nW2,0\nW3,209\n" }, () => {
     expect run_command("in --changeover-cost 60") == refusal(
       `firm.csv: the firm runs in "W3" don't fit in the order of their rows: `
         + "minutes needed 210, available 209"
@@ -370,12 +368,7 @@ test "firm runs that are a minute too long are refused" with scenarios {
 }
 
 test "a firm run that would partly expire is refused" with scenarios {
-  lives: List<(Text, Int)> = [("cola", 26), ("milk", 2)]
-  weeks = "W1,600\nW2,600\nW3,600\n"
-  demand = "product,W1,W2,W3\ncola,100,100,0\nmilk,100,100,0\n"
-  changeovers = "from,cola,milk\ncola,,20\nmilk,90,\n"
-  rows = "W2,milk,3\n"
-  with_firm_line(lives, weeks, demand, changeovers, rows, () => {
+  with_line(Sheets { ..cola_and_milk, firm: "week,product,batches\nW2,milk,3\n" }, () => {
     expect run_command("in --changeover-cost 60")
       == refusal(`firm.csv: the firm run of "milk" in "W2" would partly expire before it ships`)
   })
@@ -385,29 +378,15 @@ fn printed_rows(rows: Str) -> CommandResult {
   CommandResult { exit_code: 0, stdout: "week,product,batches\n{rows}" }
 }
 
-// Runs a scene on a line with no firm.csv. The first two tables are given without their headers.
-fn with_line(product_rows: Str, weeks: Str, demand: Str, changeovers: Str, scene: fn()) {
-  with_files(() => {
-    write_file("in/products.csv", "{products.lines()[0]}\n{product_rows}")
-    write_file("in/weeks.csv", "week,minutes\n{weeks}")
-    write_file("in/demand.csv", demand)
-    write_file("in/changeovers.csv", changeovers)
-    scene()
-  })
-}
-
-fn with_cola_and_water(scene: fn()) {
-  with_line(
-    "cola,100,100,8,0.60,0\nwater,100,100,8,0.70,0\n",
-    "W1,600\nW2,600\nW3,600\n",
-    "product,W1,W2,W3\ncola,200,100,100\nwater,100,100,200\n",
-    "from,cola,water\ncola,,45\nwater,15,\n",
-    scene,
-  )
+const cola_and_water = Sheets {
+  products: "{product_columns}\ncola,100,100,8,0.60,0\nwater,100,100,8,0.70,0\n",
+  weeks: "week,minutes\nW1,600\nW2,600\nW3,600\n",
+  demand: "product,W1,W2,W3\ncola,200,100,100\nwater,100,100,200\n",
+  changeovers: "from,cola,water\ncola,,45\nwater,15,\n",
 }
 
 test "--csv-through prints runs that can be made firm, and writes no file" with scenarios {
-  with_cola_and_water(() => {
+  with_line(cola_and_water, () => {
     rows = "W1,water,1\nW1,cola,2\nW2,cola,1\nW2,water,1\n"
     first = run_command("in --changeover-cost 60 --csv-through W2")
     expect first == printed_rows(rows)
@@ -421,39 +400,48 @@ test "--csv-through prints runs that can be made firm, and writes no file" with 
 }
 
 test "--csv-through plans the later weeks too, and prints batches as plain digits" with scenarios {
-  demand = "product,W1,W2\nsachet,700,1100\n"
-  with_line("sachet,60,1,8,0.10,0\n", "W1,1500\nW2,600\n", demand, "from,sachet\nsachet,\n", () => {
+  line = Sheets {
+    products: "{product_columns}\nsachet,60,1,8,0.10,0\n",
+    weeks: "week,minutes\nW1,1500\nW2,600\n",
+    demand: "product,W1,W2\nsachet,700,1100\n",
+    changeovers: "from,sachet\nsachet,\n",
+  }
+
+  with_line(line, () => {
     expect run_command("in --changeover-cost 60 --csv-through W1")
       == printed_rows("W1,sachet,1200\n")
   })
 }
 
 test "--csv-through prints the header even if no row follows" with scenarios {
-  demand = "product,W1,W2\ncola,100,200\n"
-  with_line("cola,100,100,8,0.10,100\n", "W1,600\nW2,600\n", demand, "from,cola\ncola,\n", () => {
+  line = Sheets { ..just_cola, products: "{product_columns}\ncola,100,100,8,0.10,100\n" }
+  with_line(line, () => {
     expect run_command("in --changeover-cost 60 --csv-through W1") == printed_rows("")
   })
 }
 
 test "--csv-through ends with the firm rows of 0 and of later weeks" with scenarios {
-  with_cola_and_water(() => {
-    write_file("in/demand.csv", "product,W1,W2,W3\ncola,100,100,100\nwater,100,100,200\n")
-    write_file(
-      "in/firm.csv",
-      "product,batches,week\nwater,2,W3\ncola,0,W2\nwater,1,W1\ncola,0,W3\n",
-    )
+  line = Sheets {
+    ..cola_and_water,
+    demand: "product,W1,W2,W3\ncola,100,100,100\nwater,100,100,200\n",
+    firm: "product,batches,week\nwater,2,W3\ncola,0,W2\nwater,1,W1\ncola,0,W3\n",
+  }
+
+  with_line(line, () => {
     expect run_command("in --changeover-cost 60 --csv-through W2")
       == printed_rows("W1,cola,3\nW1,water,1\nW2,water,1\nW3,water,2\nW2,cola,0\nW3,cola,0\n")
   })
 }
 
 test "--csv-through keeps the order of a later frozen week" with scenarios {
-  lives: List<(Text, Int)> = [("cola", 8), ("water", 8)]
-  weeks = "W1,600\nW2,600\nW3,600\n"
-  demand = "product,W1,W2,W3\ncola,100,200,0\nwater,100,100,100\n"
-  changeovers = "from,cola,water\ncola,,45\nwater,15,\n"
-  rows = "W2,cola,2\nW1,cola,1\nW2,water,1\nW1,water,1\n"
-  with_firm_line(lives, weeks, demand, changeovers, rows, () => {
+  line = Sheets {
+    ..cola_and_water,
+    products: "{product_columns}\ncola,100,100,8,0.1,0\nwater,100,100,8,0.1,0\n",
+    demand: "product,W1,W2,W3\ncola,100,200,0\nwater,100,100,100\n",
+    firm: "week,product,batches\nW2,cola,2\nW1,cola,1\nW2,water,1\nW1,water,1\n",
+  }
+
+  with_line(line, () => {
     options = "--set-up-for water --freeze-through W2 --csv-through W1"
     expect run_command("in --changeover-cost 60 {options}")
       == printed_rows("W1,cola,1\nW1,water,1\nW2,cola,2\nW2,water,1\n")
@@ -464,27 +452,35 @@ test "--csv-through quotes the names that need it, and firm.csv reads them back"
   week = `"Jan 11, 2027"`
   cola = `"cola, diet"`
   water = `"water 12"" pack"`
-  with_line(
-    "{cola},100,100,8,0.10,0\n{water},100,100,8,0.10,0\niced tea,100,100,8,0.10,0\n",
-    "{week},600\n",
-    "product,{week}\n{cola},100\n{water},200\niced tea,100\n",
-    "from,{cola},{water},iced tea\n{cola},,60,60\n{water},30,,10\niced tea,10,60,\n",
-    () => {
-      command = "in --changeover-cost 60 --csv-through {week}"
-      first = run_command(command)
-      expect first == printed_rows("{week},{water},2\n{week},iced tea,1\n{week},{cola},1\n")
+  line = Sheets {
+    products: "{product_columns}\n"
+      + "{cola},100,100,8,0.10,0\n{water},100,100,8,0.10,0\niced tea,100,100,8,0.10,0\n",
+    weeks: "week,minutes\n{week},600\n",
+    demand: "product,{week}\n{cola},100\n{water},200\niced tea,100\n",
+    changeovers: "from,{cola},{water},iced tea\n{cola},,60,60\n{water},30,,10\niced tea,10,60,\n",
+  }
 
-      write_file("in/firm.csv", first.stdout)
-      expect run_command("{command} --freeze-through {week}") == first
-    },
-  )
+  with_line(line, () => {
+    command = "in --changeover-cost 60 --csv-through {week}"
+    first = run_command(command)
+    expect first == printed_rows("{week},{water},2\n{week},iced tea,1\n{week},{cola},1\n")
+
+    write_file("in/firm.csv", first.stdout)
+    expect run_command("{command} --freeze-through {week}") == first
+  })
 }
 
 test "names with line breaks or control characters can be made firm too" with scenarios {
   name = each("a\nb", "a\rb", "a\r\nb", "a\tb", "\u{feff}a", "=a")
   cell = if name.has('\n') or name.has('\r') { "\"{name}\"" } else { name }
-  demand = "product,{cell}\n{cell},100\n"
-  with_line("{cell},100,100,8,0.10,0\n", "{cell},600\n", demand, "from,{cell}\n{cell},\n", () => {
+  line = Sheets {
+    products: "{product_columns}\n{cell},100,100,8,0.10,0\n",
+    weeks: "week,minutes\n{cell},600\n",
+    demand: "product,{cell}\n{cell},100\n",
+    changeovers: "from,{cell}\n{cell},\n",
+  }
+
+  with_line(line, () => {
     command = "in --changeover-cost 60 --csv-through '{name}'"
     first = run_command(command)
     expect first == printed_rows("{cell},{cell},1\n")
@@ -495,7 +491,7 @@ test "names with line breaks or control characters can be made firm too" with sc
 }
 
 test "--csv-through needs a week of the plan, and other refusals come first" with scenarios {
-  with_cola_and_water(() => {
+  with_line(cola_and_water, () => {
     expect run_command("in --changeover-cost 60 --csv-through W9")
       == refusal(`weeks.csv: there's no "W9" for --csv-through`)
 
@@ -509,10 +505,14 @@ test "--csv-through needs a week of the plan, and other refusals come first" wit
 }
 
 test "a later firm run may only fit once the week before it is saved too" with scenarios {
-  with_cola_and_water(() => {
-    write_file("in/weeks.csv", "week,minutes\nW1,600\nW2,600\nW3,60\n")
-    write_file("in/demand.csv", "product,W1,W2,W3\ncola,0,100,100\nwater,100,0,0\n")
-    write_file("in/firm.csv", "week,product,batches\nW3,cola,1\n")
+  line = Sheets {
+    ..cola_and_water,
+    weeks: "week,minutes\nW1,600\nW2,600\nW3,60\n",
+    demand: "product,W1,W2,W3\ncola,0,100,100\nwater,100,0,0\n",
+    firm: "week,product,batches\nW3,cola,1\n",
+  }
+
+  with_line(line, () => {
     one_week = run_command("in --changeover-cost 60 --csv-through W1")
     two_weeks = run_command("in --changeover-cost 60 --csv-through W2")
     expect one_week == printed_rows("W1,water,1\nW3,cola,1\n")
@@ -529,7 +529,12 @@ test "a later firm run may only fit once the week before it is saved too" with s
 }
 
 test "--csv-through tells of late demand on standard error" with scenarios {
-  demand = "product,W1,W2\ncola,500,100\n"
+  line = Sheets {
+    ..just_cola,
+    weeks: "week,minutes\nW1,120\nW2,600\n",
+    demand: "product,W1,W2\ncola,500,100\n",
+  }
+
   stderr = """
     LATE DEMAND
     due  product  ordered  late  ships
@@ -537,17 +542,23 @@ test "--csv-through tells of late demand on standard error" with scenarios {
 
     """
 
-  with_line("cola,100,100,8,0.1,0\n", "W1,120\nW2,600\n", demand, "from,cola\ncola,\n", () => {
+  with_line(line, () => {
     expect run_command("in --changeover-cost 60 --csv-through W1")
       == CommandResult { ..printed_rows("W1,cola,2\n"), stderr }
   })
 }
 
 test "--csv-through gives the warnings on standard error, even if nothing is late" with scenarios {
-  demand = "product,W1,W2\nmilk,0,100\n"
+  line = Sheets {
+    products: "{product_columns}\nmilk,6000,6000,2,0.1,0\n",
+    weeks: "week,minutes\nW1,600\nW2,600\n",
+    demand: "product,W1,W2\nmilk,0,100\n",
+    changeovers: "from,milk\nmilk,\n",
+  }
+
   stderr = "Warning: the plan ends with 5,900 of milk made in W2, "
     + "and at its average demand 5,850 would expire.\n"
-  with_line("milk,6000,6000,2,0.1,0\n", "W1,600\nW2,600\n", demand, "from,milk\nmilk,\n", () => {
+  with_line(line, () => {
     expect run_command("in --changeover-cost 60 --csv-through W2")
       == CommandResult { ..printed_rows("W2,milk,1\n"), stderr }
   })
@@ -555,6 +566,14 @@ test "--csv-through gives the warnings on standard error, even if nothing is lat
 
 test "a firm run that would expire behind the opening stock gets a warning" with scenarios {
   (weeks_left, expiring) = each(("", 500), ("5", 200))
+  line = Sheets {
+    products: "{product_columns},opening_weeks_left\ncola,100,100,8,0.1,1000,{weeks_left}\n",
+    weeks: "week,minutes\nW1,600\nW2,600\nW3,600\n",
+    demand: "product,W1,W2,W3\ncola,100,100,100\n",
+    changeovers: "from,cola\ncola,\n",
+    firm: "week,product,batches\nW1,cola,5\n",
+  }
+
   stdout = """
     RUN LIST (times are line minutes from the start of the week)
     week  product  batches  units  changeover  start  end  firm
@@ -586,22 +605,18 @@ test "a firm run that would expire behind the opening stock gets a warning" with
 
     """
 
-  weeks = "W1,600\nW2,600\nW3,600\n"
-  demand = "product,W1,W2,W3\ncola,100,100,100\n"
-  with_firm_line([("cola", 8)], weeks, demand, "from,cola\ncola,\n", "W1,cola,5\n", () => {
-    write_file(
-      "in/products.csv",
-      "{products.lines()[0]},opening_weeks_left\ncola,100,100,8,0.1,1000,{weeks_left}\n",
-    )
+  with_line(line, () => {
     expect run_command("in --changeover-cost 60") == CommandResult { exit_code: 0, stdout }
   })
 }
 
-// Runs a scene on a line whose firm run of a new product takes 120 minutes of W2.
-fn with_launch(weeks: Str, cola_due: Int, scene: fn()) {
-  demand = "product,W1,W2,W3\ncola,{cola_due},0,0\nlaunch,0,200,0\n"
-  changeovers = "from,cola,launch\ncola,,15\nlaunch,20,\n"
-  with_firm_line([("cola", 8), ("launch", 8)], weeks, demand, changeovers, "W2,launch,2\n", scene)
+// The firm run of a new product takes 120 minutes of W2, and the changeover to it takes 15.
+const launch = Sheets {
+  products: "{product_columns}\ncola,100,100,8,0.1,0\nlaunch,100,100,8,0.1,0\n",
+  weeks: "week,minutes\nW1,600\nW2,134\nW3,600\n",
+  demand: "product,W1,W2,W3\ncola,100,0,0\nlaunch,0,200,0\n",
+  changeovers: "from,cola,launch\ncola,,15\nlaunch,20,\n",
+  firm: "week,product,batches\nW2,launch,2\n",
 }
 
 test "firm runs that leave no time to change over get a warning" with scenarios {
@@ -613,7 +628,7 @@ test "firm runs that leave no time to change over get a warning" with scenarios 
 
     """
 
-  with_launch("W1,600\nW2,134\nW3,600\n", 100, () => {
+  with_line(launch, () => {
     report = run_command("in --changeover-cost 60")
     expect report.exit_code == 0 and report.stdout.contains("\n\n{late_list}\nTOTALS\n")
     expect run_command("in --changeover-cost 60 --csv-through W3")
@@ -622,7 +637,13 @@ test "firm runs that leave no time to change over get a warning" with scenarios 
 }
 
 test "firm runs that just leave time to change over get no warning" with scenarios {
-  with_launch("W1,60\nW2,135\nW3,600\n", 200, () => {
+  line = Sheets {
+    ..launch,
+    weeks: "week,minutes\nW1,60\nW2,135\nW3,600\n",
+    demand: "product,W1,W2,W3\ncola,200,0,0\nlaunch,0,200,0\n",
+  }
+
+  with_line(line, () => {
     report = run_command("in --changeover-cost 60").stdout
     expect report.contains("W2    launch         2    200          15     15  135   yes\n")
     expect report.contains("W1   cola         200   100  100 in W3\n\nTOTALS\n")
