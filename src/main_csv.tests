@@ -1,7 +1,7 @@
 // Runs the real main with --csv-through.
 import server/scenarios { CommandResult, read_file, run_command, write_file }
 import ./input { Sheets }
-import ./main { cola_and_water, just_cola, product_columns, refusal, with_line }
+import ./main { cola_and_water, cream_and_syrup, just_cola, product_columns, refusal, with_line }
 
 pub fn printed_rows(rows: Str) -> CommandResult {
   CommandResult { exit_code: 0, stdout: "week,product,batches\n{rows}" }
@@ -149,6 +149,22 @@ test "--csv-through gives the warnings on standard error, even if nothing is lat
   with_line(line, () => {
     expect run_command("in --changeover-cost 60 --csv-through W2")
       == CommandResult { ..printed_rows("W2,milk,1\n"), stderr }
+  })
+}
+
+test "--csv-through gives both kinds of warning in the report's order" with scenarios {
+  stderr = """
+    Warning: the stock of cream includes 50 that can't ship after W2, because the opening stock has expired.
+    LATE DEMAND
+    due  product  ordered  late  ships
+    W2   syrup        500   500  500 not in this plan
+    Warning: a batch of syrup takes 600 minutes, and no week has that many.
+
+    """
+
+  with_line(cream_and_syrup, () => {
+    expect run_command("in --changeover-cost 60 --csv-through W2")
+      == CommandResult { ..printed_rows(""), stderr }
   })
 }
 

@@ -356,6 +356,49 @@ test "firm runs that just leave time to change over get no warning" with scenari
   })
 }
 
+test "firm runs that leave no time get no warning after a frozen week" with scenarios {
+  line = Sheets { ..launch, weeks: "week,minutes\nW1,600\nW2,120\nW3,600\n" }
+  stdout = """
+    RUN LIST (times are line minutes from the start of the week)
+    week  product  batches  units  changeover  start  end  firm
+    W2    launch         2    200           0      0  120   yes
+    W3    cola           1    100          20     20   80    no
+
+    LINE TIME (minutes)
+    week  runs  filling  changeover  idle  available
+    W1       0        0           0   600        600
+    W2       1      120           0     0        120
+    W3       1       60          20   520        600
+
+    PROJECTED STOCK (units)
+    product  week  opening  made  shipped  closing  demand  overdue
+    cola     W1          0     0        0        0     100      100
+    cola     W2          0     0        0        0       0      100
+    cola     W3          0   100      100        0       0        0
+    launch   W1          0     0        0        0       0        0
+    launch   W2          0   200      200        0     200        0
+    launch   W3          0     0        0        0       0        0
+
+    LATE DEMAND
+    due  product  ordered  late  ships
+    W1   cola         100   100  100 in W3
+
+    TOTALS
+    runs                    2
+    late unit-weeks       200
+    changeover minutes     20
+    changeover cost     20.00
+    holding cost         0.00
+    total cost          20.00
+
+    """
+
+  with_line(line, () => {
+    expect run_command("in --changeover-cost 60 --freeze-through W1")
+      == CommandResult { exit_code: 0, stdout }
+  })
+}
+
 // Refusals
 
 test "--freeze-through needs a firm.csv, and a week of the plan" with scenarios {
