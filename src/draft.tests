@@ -1,5 +1,6 @@
 import ./plan { Plan }
 import ./samples
+import ./scores
 
 type ProductId = Int where 0 <= it < 3
 type WeekId = Int where 0 <= it <= 4
@@ -38,18 +39,7 @@ test "the running score matches the checked plan's" (seed: u64, steps: List<Step
       expect draft.runs() == before
     }
 
-    checked = Plan(problem, draft.runs())
-    var holding_cost = 0.0
-    for id, weeks in checked.stock {
-      held = weeks.sum(now => now.closing - now.original)
-      holding_cost += F64(held) * to_float(problem.products[id].holding_cost)
-    }
-
-    expect draft.score() == Score {
-      lateness: checked.stock.sum(weeks => weeks.sum(now => now.overdue)),
-      changeover_minutes: checked.slots.sum(slot => slot.changeover),
-      holding_cost,  // The sample's prices are in halves, so this is exact.
-    }
+    expect draft.score() == scores.of(Plan(problem, draft.runs()))
   }
 }
 

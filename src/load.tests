@@ -2,6 +2,7 @@ import ./plan { Plan }
 import ./planner
 import ./problem { Minutes, Product }
 import ./samples
+import ./scores
 
 fn batches_by_week(product: Product, minutes: [Minutes]) -> List<Int> {
   problem = samples.problem([product], minutes)
@@ -38,5 +39,5 @@ test "a draft can be given an earlier plan's runs" (seed: u64) {
   draft.undo()
   expect draft.runs() == runs
   expect draft.score().lateness == plan.lateness()
-  expect draft.score().changeover_minutes == plan.slots.sum(slot => slot.changeover)
+  expect draft.score().changeover_minutes == scores.cleaning(plan)
 }

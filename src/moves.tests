@@ -1,25 +1,14 @@
 import ./load
 import ./plan { Plan }
-import ./problem { to_float }
 import ./samples
-
-// Leaves out the opening stock. It's exact, since the samples' prices are in halves.
-fn holding_cost(plan: Plan) -> F64 {
-  var cost = 0.0
-  for id, weeks in plan.stock {
-    held = weeks.sum(now => now.closing - now.original)
-    cost += F64(held) * to_float(plan.problem.products[id].holding_cost)
-  }
-
-  cost
-}
+import ./scores
 
 // The planner only checks the draft that it ends with. This checks those on the way, which could
 // each be the last on some other input, and keeps bad changes too, to reach more of them.
 test "a change that fits gives a plan that passes the check, with the draft's score" (seed: u64) {
   line = each(samples.awkward(seed, 4, 5), samples.awkward_firm(seed, 4, 5))
   problem = each(line, samples.with_nevers(seed, line))
-  firm_holding_cost = holding_cost(Plan(problem, samples.firm_runs_alone(problem)))
+  firm_holding_cost = scores.of(Plan(problem, samples.firm_runs_alone(problem))).holding_cost
   var draft = Draft(problem), rng = random.new(seed)
   load.load_weeks(edit draft)
   for _ in 0..100 {
@@ -33,9 +22,8 @@ test "a change that fits gives a plan that passes the check, with the draft's sc
     }
 
     draft.keep()
-    checked = Plan(problem, draft.runs())
-    expect draft.score().lateness == checked.stock.sum(weeks => weeks.sum(now => now.overdue))
-    expect draft.score().changeover_minutes == checked.slots.sum(slot => slot.changeover)
-    expect draft.score().holding_cost == holding_cost(checked) - firm_holding_cost
+    var checked = scores.of(Plan(problem, draft.runs()))
+    checked.holding_cost -= firm_holding_cost
+    expect draft.score() == checked
   }
 }

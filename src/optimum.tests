@@ -3,10 +3,13 @@ import ./plan { Plan, Run }
 import ./planner
 import ./problem { Problem }
 import ./samples
+import ./scores
 
-// Returns the lateness, sixty times the cost in millionths (which is exact) and the cleaning time.
-fn rank(plan: Plan) -> (Int, Int, Int) {
-  cleaning = plan.slots.sum(slot => slot.changeover)
+// The lateness, sixty times the cost in millionths (which is exact) and the cleaning time.
+type Rank = (Int, Int, Int)
+
+fn rank(plan: Plan) -> Rank {
+  cleaning = scores.cleaning(plan)
   var lateness = 0, cost = cleaning * plan.problem.changeover_cost.units
   for id, weeks in plan.stock {
     lateness += weeks.sum(now => now.overdue)
@@ -17,7 +20,7 @@ fn rank(plan: Plan) -> (Int, Int, Int) {
 }
 
 // Returns the best rank of any plan that begins with `runs`, and has no more before week `from`.
-fn best_rank(problem: Problem, edit runs: List<Run>, from: Size) -> (Int, Int, Int)? {
+fn best_rank(problem: Problem, edit runs: List<Run>, from: Size) -> Rank? {
   // More runs can't mend an overloaded week, or stock that expires.
   plan = Plan(problem, runs) catch _ { return none }
   var best = rank(plan)
@@ -37,28 +40,10 @@ fn best_rank(problem: Problem, edit runs: List<Run>, from: Size) -> (Int, Int, I
   best
 }
 
-fn expect_best(seed: Int, products: Size, weeks: Size, effort: Size) {
-  problem = samples.awkward(u64(seed), products, weeks)
-  var runs = List<Run>()
-  expect rank(planner.solve(problem, effort)) == best_rank(problem, edit runs, 0)
-}
-
-// The search isn't sure to find the best plan, so the problems are fixed and not generated.
-test "the plan for a tiny problem is the best there is" {
-  set_time_limit(120s)
-  (products, weeks) = each((2, 4), (3, 3))
-  expect_best(each(0..40), products, weeks, 500)
-}
-
-test "it's the best on problems that evicting runs alone didn't solve" {
-  (seed, products, weeks) = each((274, 3, 3), (342, 2, 4), (359, 2, 4))
-  expect_best(seed, products, weeks, 3000)
-}
-
 // Returns the best rank of any plan that begins with `runs`, and has no more before `week`. A
 // plan's beginning lacks the later firm runs, so it may break the rules about those.
-fn best_firm_rank(problem: Problem, edit runs: List<Run>, week: Size) -> (Int, Int, Int)? {
-  var best: (Int, Int, Int)? = rank(Plan(problem, runs)) catch broken {
+fn best_firm_rank(problem: Problem, edit runs: List<Run>, week: Size) -> Rank? {
+  var best: Rank? = rank(Plan(problem, runs)) catch broken {
     if broken is not :firm_changed | :frozen_changed { return none }
     none
   }
@@ -86,14 +71,26 @@ fn best_firm_rank(problem: Problem, edit runs: List<Run>, week: Size) -> (Int, I
   best
 }
 
-fn expect_best_firm(seed: Int, products: Size, weeks: Size, effort: Size) {
-  problem = samples.awkward_firm(u64(seed), products, weeks)
+// `model` is one of the two functions above.
+fn expect_best(problem: Problem, effort: Size, model: fn(Problem, edit List<Run>, Size) -> Rank?) {
   var runs = List<Run>()
-  expect rank(planner.solve(problem, effort)) == best_firm_rank(problem, edit runs, 0)
+  expect rank(planner.solve(problem, effort)) == model(problem, edit runs, 0)
+}
+
+// The search isn't sure to find the best plan, so the problems are fixed and not generated.
+test "the plan for a tiny problem is the best there is" {
+  set_time_limit(120s)
+  (products, weeks) = each((2, 4), (3, 3))
+  expect_best(samples.awkward(u64(each(0..40)), products, weeks), 500, best_rank)
+}
+
+test "it's the best on problems that evicting runs alone didn't solve" {
+  (seed, products, weeks) = each((274, 3, 3), (342, 2, 4), (359, 2, 4))
+  expect_best(samples.awkward(u64(seed), products, weeks), 3000, best_rank)
 }
 
 test "the plan around firm runs and frozen weeks is the best there is" {
   set_time_limit(120s)
   (products, weeks) = each((2, 4), (3, 3))
-  expect_best_firm(each(0..60), products, weeks, 500)
+  expect_best(samples.awkward_firm(u64(each(0..60)), products, weeks), 500, best_firm_rank)
 }

@@ -1,5 +1,6 @@
 import ./problem { Minutes, Price, Product, ShelfLife }
 import ./samples
+import ./scores { cleaning }
 
 test "runs are put in the order that needs the least cleaning" {
   // Each product is quick to follow only the one that's three before it.
@@ -155,8 +156,6 @@ test "runs get the order with the least cleaning, even if it's free" {
   line = Problem { ..line_with(samples.product([100]), [2400], times), changeover_cost: 0 }
   expect solve(line, 10_000).slots.map(slot => slot.run.product) == [0, 2, 1, 5, 4, 3]
 }
-
-fn cleaning(plan: Plan) -> Int { plan.slots.sum(slot => slot.changeover) }
 
 // The Plan says whether each other order fits, and that it leaves the frozen weeks alone.
 test "at any cost, no run would take less cleaning in another place in its week" (
