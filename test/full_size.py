@@ -6,7 +6,7 @@ import shutil
 import sys
 
 sys.dont_write_bytecode = True
-from harness import add_unordered_product, plan, read_rows, write_table
+from harness import add_unordered_product, grid, plan, read_rows, write_line, write_table
 
 EXAMPLES = os.path.join(os.path.dirname(os.path.abspath(__file__)), "..", "examples")
 
@@ -15,14 +15,12 @@ def write_extremes(folder, seed):
     """Writes a year in which every number is at one end of its range, or else is ordinary."""
     pick, most = random.Random(seed).choice, 10**9
     names, weeks = [f"p{i}" for i in range(30)], [f"W{i}" for i in range(52)]
-    columns = "product units_per_hour batch_size shelf_life_weeks holding_cost opening_stock"
     choices = ["0.01", 900, most], [1, 250, most], [1, 4, most], [0, "0.000001", most], [0, most]
-    write_table(folder, "products", columns.split(), [[n, *map(pick, choices)] for n in names])
-    write_table(folder, "weeks", ["week", "minutes"], [[w, pick([0, 2400, 10080])] for w in weeks])
-    demand = [[name, *(pick([0, 700, most]) for _ in weeks)] for name in names]
-    write_table(folder, "demand", ["product", *weeks], demand)
-    times = [[a, *(0 if a == b else pick([0, 30, 10080]) for b in names)] for a in names]
-    write_table(folder, "changeovers", ["from", *names], times)
+    products = [[name, *map(pick, choices)] for name in names]
+    minutes = {week: pick([0, 2400, 10080]) for week in weeks}
+    demand = grid(names, weeks, lambda *_: pick([0, 700, most]))
+    times = grid(names, names, lambda a, b: 0 if a == b else pick([0, 30, 10080]))
+    write_line(folder, products, minutes, demand, times)
 
 
 plan(f"{EXAMPLES}/small", 120)

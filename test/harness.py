@@ -5,6 +5,10 @@ import subprocess
 
 from audit import alerts, audit, next_firm
 
+PRODUCT_COLUMNS = (
+    "product units_per_hour batch_size shelf_life_weeks holding_cost opening_stock opening_weeks_left"
+).split()
+
 
 def read_rows(folder, name):
     with open(f"{folder}/{name}.csv") as file:
@@ -15,6 +19,37 @@ def write_table(folder, name, header, rows):
     os.makedirs(folder, exist_ok=True)
     with open(f"{folder}/{name}.csv", "w") as file:
         file.writelines(",".join(map(str, row)) + "\n" for row in [header, *rows])
+
+
+def grid(rows, columns, cell):
+    """Returns cell(row, column) for each pair, asking a row at a time."""
+    return {row: {column: cell(row, column) for column in columns} for row in rows}
+
+
+def write_grid(folder, name, corner, cells):
+    columns = list(next(iter(cells.values())))
+    rows = [[row, *(cells[row][column] for column in columns)] for row in cells]
+    write_table(folder, name, [corner, *columns], rows)
+
+
+def write_weeks(folder, minutes):
+    write_table(folder, "weeks", ["week", "minutes"], minutes.items())
+
+
+def write_line(folder, products, minutes, demand, changeovers):
+    """Writes the four tables, with their rows and columns in the order given.
+
+    The products are rows of PRODUCT_COLUMNS, and may leave off the last. The minutes are by week,
+    and the other two are grids.
+    """
+    write_table(folder, "products", PRODUCT_COLUMNS[: len(products[0])], products)
+    write_weeks(folder, minutes)
+    write_grid(folder, "demand", "product", demand)
+    write_grid(folder, "changeovers", "from", changeovers)
+
+
+def write_firm(folder, rows):
+    write_table(folder, "firm", ["week", "product", "batches"], rows)
 
 
 def add_unordered_product(folder, name, batch_size, holding_cost, changeover):

@@ -9,27 +9,22 @@ import random
 import sys
 
 sys.dont_write_bytecode = True
-from harness import plan, write_table
-
-COLUMNS = "product units_per_hour batch_size shelf_life_weeks holding_cost opening_stock"
+from harness import grid, plan, write_line
 
 
-def write_line(folder, rng):
+def draw_line(folder, rng):
     """Returns the products' names, which aren't listed in the order of the round."""
     count = rng.randint(3, 10)
     family = {f"f{at}-{i}": at for at in range(count) for i in range(rng.randint(1, 3))}
     names, weeks = rng.sample(list(family), len(family)), [f"W{i}" for i in range(rng.randint(3, 6))]
     stocked_weeks = [rng.randint(0, 2) for _ in range(count)]
-    products, demand = [], []
+    products, demand = [], {}
     for name in names:
         batch_size = rng.choice([100, 250, 500])
         ordered = [rng.randint(3 * batch_size, 5 * batch_size) for _ in weeks]
         stock = sum(ordered[: stocked_weeks[family[name]]])
         products.append([name, 1500, batch_size, rng.choice([4, 26]), rng.choice([0.02, 0.5]), stock])
-        demand.append([name, *ordered])
-    write_table(folder, "products", COLUMNS.split(), products)
-    write_table(folder, "demand", ["product", *weeks], demand)
-    write_table(folder, "weeks", ["week", "minutes"], [[week, 7200] for week in weeks])
+        demand[name] = dict(zip(weeks, ordered))
 
     never, other_ways = rng.choice([5000, 9999]), rng.choice([0, 0, 0.05])
 
@@ -37,7 +32,7 @@ def write_line(folder, rng):
         is_allowed = (family[b] - family[a]) % count <= 1 or rng.random() < other_ways
         return 0 if a == b else rng.randint(5, 90) if is_allowed else never
 
-    write_table(folder, "changeovers", ["from", *names], [[a, *(time(a, b) for b in names)] for a in names])
+    write_line(folder, products, dict.fromkeys(weeks, 7200), demand, grid(names, names, time))
     return names
 
 
@@ -46,7 +41,7 @@ def write_line(folder, rng):
 late = []
 for seed in *range(200), 1755, 2006:
     rng = random.Random(seed)
-    set_up_for = rng.choice([None, *write_line("line", rng)])
+    set_up_for = rng.choice([None, *draw_line("line", rng)])
     lateness, _ = plan("line", [0, 50, 150, 500][seed % 4], "--effort", "1000", set_up_for=set_up_for)
     if lateness:
         late.append(seed)

@@ -8,7 +8,7 @@ from pathlib import Path
 
 sys.dont_write_bytecode = True
 from audit import audit, cells
-from harness import plan, run, run_for_csv, write_table
+from harness import grid, plan, run, run_for_csv, write_firm, write_line
 
 EXAMPLES = os.path.join(os.path.dirname(os.path.abspath(__file__)), "..", "examples")
 
@@ -16,7 +16,7 @@ EXAMPLES = os.path.join(os.path.dirname(os.path.abspath(__file__)), "..", "examp
 def make_firm(folder, report, weeks):
     runs = [cells(line) for line in report.split("\n\n")[0].split("\n")[2:]]
     rows = [[week, name, batches.replace(",", "")] for week, name, batches, *_ in runs if week in weeks]
-    write_table(folder, "firm", ["week", "product", "batches"], rows)
+    write_firm(folder, rows)
 
 
 def processor_time():
@@ -50,15 +50,12 @@ assert lateness == 0 and cost <= first_cost, (lateness, float(cost))
 
 # A year of thirty products, with the most batches that a row may have in most of their weeks.
 most, names, weeks = 10**9, [f"p{i}" for i in range(30)], [f"W{i}" for i in range(52)]
-columns = "product units_per_hour batch_size shelf_life_weeks holding_cost opening_stock".split()
 products = [[name, most, 1 + at % 3, most, most, 0] for at, name in enumerate(names)]
-write_table("year", "products", columns, products)
-write_table("year", "weeks", ["week", "minutes"], [[week, 10080] for week in weeks])
-write_table("year", "demand", ["product", *weeks], [[n, *(most for _ in weeks)] for n in names])
-times = [[a, *(0 if a == b else 30 for b in names)] for a in names]
-write_table("year", "changeovers", ["from", *names], times)
+demand = grid(names, weeks, lambda *_: most)
+times = grid(names, names, lambda a, b: 0 if a == b else 30)
+write_line("year", products, dict.fromkeys(weeks, 10080), demand, times)
 rows = [[w, n, most] for i, w in enumerate(weeks) for j, n in enumerate(names) if (i + j) % 4]
-write_table("year", "firm", ["week", "product", "batches"], rows)
+write_firm("year", rows)
 report = run("year", most, "--effort", "200", freeze_through="W3")
 audit("year", most, None, report, "W3")
 run_for_csv("year", report, "W25", most, "--effort", "200", freeze_through="W3")

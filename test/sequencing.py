@@ -6,7 +6,7 @@ import sys
 
 sys.dont_write_bytecode = True
 from audit import audit, cells
-from harness import run, write_table
+from harness import grid, run, write_line, write_table
 
 EXAMPLES = os.path.join(os.path.dirname(os.path.abspath(__file__)), "..", "examples")
 
@@ -28,12 +28,10 @@ def changeover(a, b):
 
 # Each batch is made in its own week, so only the order is left. The best one needs 3,770 minutes.
 names, weeks = [f"p{i}" for i in range(30)], [f"W{i + 1}" for i in range(13)]
-columns = "product units_per_hour batch_size shelf_life_weeks holding_cost opening_stock".split()
-write_table("dear", "products", columns, [[name, 12000, 10000, 8, 0.5, 0] for name in names])
-write_table("dear", "weeks", ["week", "minutes"], [[week, 7200] for week in weeks])
-write_table("dear", "demand", ["product", *weeks], [[n, *(10000 for _ in weeks)] for n in names])
-times = [[name, *(changeover(a, b) for b in range(30))] for a, name in enumerate(names)]
-write_table("dear", "changeovers", ["from", *names], times)
+products = [[name, 12000, 10000, 8, 0.5, 0] for name in names]
+demand = grid(names, weeks, lambda *_: 10000)
+times = grid(names, names, lambda a, b: changeover(names.index(a), names.index(b)))
+write_line("dear", products, dict.fromkeys(weeks, 7200), demand, times)
 lateness, minutes, holding = totals("dear", 50)
 assert lateness == 0 and holding == 0 and minutes <= 5500, (lateness, minutes, holding)
 

@@ -6,14 +6,10 @@ import sys
 
 sys.dont_write_bytecode = True
 from audit import audit, firm_minutes, firm_refusal
-from harness import command, read_rows, run, run_for_csv, write_table
-
-COLUMNS = (
-    "product units_per_hour batch_size shelf_life_weeks holding_cost opening_stock opening_weeks_left"
-)
+from harness import command, grid, read_rows, run, run_for_csv, write_firm, write_line, write_weeks
 
 
-def write_line(folder, rng):
+def draw_line(folder, rng):
     """Returns the products' names. Neither they nor the weeks are in alphabetical order."""
     names = rng.sample(["cola", "lime", "iced tea", "milk"], rng.randint(1, 4))
     weeks = [f"W{(49 + i) % 52 + 1}" for i in range(rng.randint(1, 6))]
@@ -23,35 +19,31 @@ def write_line(folder, rng):
         speed, holding = rng.randint(500, 4000) / 100, rng.choice([0, 0.005, 0.5, 2])
         opening, left = max(rng.randint(-15, 30), 0), rng.choice(["", *range(life + 1)])
         products.append([name, speed, rng.randint(1, 12), life, holding, opening, left])
-    write_table(folder, "products", COLUMNS.split(), products)
-    minutes = [[week, max(rng.randint(-10, 100), 0) * len(names)] for week in weeks]
-    write_table(folder, "weeks", ["week", "minutes"], minutes)
+    minutes = {week: max(rng.randint(-10, 100), 0) * len(names) for week in weeks}
 
     rows, columns = rng.sample(names, len(names)), rng.sample(weeks, len(weeks))
-    demand = [[name, *(max(rng.randint(-4, 12), 0) or "" for _ in columns)] for name in rows]
-    write_table(folder, "demand", ["product", *columns], demand)
-    times = [[a, *("" if a == b else rng.randint(0, 60) for b in rows)] for a in names]
-    write_table(folder, "changeovers", ["from", *rows], times)
+    demand = grid(rows, columns, lambda *_: max(rng.randint(-4, 12), 0) or "")
+    times = grid(names, rows, lambda a, b: "" if a == b else rng.randint(0, 60))
+    write_line(folder, products, minutes, demand, times)
     return names
 
 
-def write_firm(folder, rng, names):
+def draw_firm(folder, rng, names):
     """Writes a few firm rows, in any order. Returns a week to freeze through, or None."""
     weeks = [row[0] for row in read_rows(folder, "weeks")[1:]]
     pairs = [(week, name) for week in weeks for name in names]
     chosen = rng.sample(pairs, min(rng.randint(0, 5), len(pairs)))
-    rows = [[*pair, rng.choice([0, 1, 1, 2, 3])] for pair in chosen]
-    write_table(folder, "firm", ["week", "product", "batches"], rows)
+    write_firm(folder, [[*pair, rng.choice([0, 1, 1, 2, 3])] for pair in chosen])
     return rng.choice([None, rng.choice(weeks)])
 
 
 def tighten_firm_weeks(folder, rng, set_up_for):
     """Leaves each week that has firm runs with little more time than they need by themselves."""
     needed = firm_minutes(folder, set_up_for)
-    header, *rows = read_rows(folder, "weeks")
+    rows = read_rows(folder, "weeks")[1:]
     spare = [rng.choice([0, 1, 2, rng.randint(0, 60)]) for _ in rows]
-    rows = [[w, needed[w] + more if needed[w] else had] for (w, had), more in zip(rows, spare)]
-    write_table(folder, "weeks", header, rows)
+    minutes = {w: needed[w] + more if needed[w] else had for (w, had), more in zip(rows, spare)}
+    write_weeks(folder, minutes)
 
 
 def damaged_copies(report):
@@ -95,10 +87,10 @@ unseen = {
 # The first 500 lines have no firm.csv, and in the last 1,000 the firm runs nearly fill their weeks.
 for seed in range(3000):
     rng = random.Random(seed)
-    names = write_line("line", rng)
+    names = draw_line("line", rng)
     set_up_for = rng.choice([None, *names])
     hourly_cost = rng.choice([0, 25, 100])
-    freeze_through = write_firm("line", rng, names) if seed >= 500 else None
+    freeze_through = draw_firm("line", rng, names) if seed >= 500 else None
     if seed >= 2000:
         tighten_firm_weeks("line", rng, set_up_for)
     options = {"set_up_for": set_up_for, "freeze_through": freeze_through}

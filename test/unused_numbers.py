@@ -12,28 +12,24 @@ import sys
 
 sys.dont_write_bytecode = True
 from audit import audit, cells
-from harness import add_unordered_product, plan, read_rows, run, write_table
+from harness import add_unordered_product, grid, plan, read_rows, run, write_line, write_table
 
-COLUMNS = "product units_per_hour batch_size shelf_life_weeks holding_cost opening_stock"
 EFFORT = "--effort", "2000"
 
 
-def write_line(folder, rng):
+def draw_line(folder, rng):
     """Writes a line with time to spare, and three families of four products."""
     names, weeks = [f"p{i}" for i in range(12)], [f"W{i}" for i in range(8)]
     choices = [600, 900, 1500], [100, 250, 500], [4, 8, 26], [0.02, 0.04, 0.06], [0]
     products = [[name, *map(rng.choice, choices)] for name in names]
-    write_table(folder, "products", COLUMNS.split(), products)
-    minutes = rng.choice([4800, 10080])
-    write_table(folder, "weeks", ["week", "minutes"], [[week, minutes] for week in weeks])
-    demand = [[name, *(rng.randint(200, 2000) for _ in weeks)] for name in names]
-    write_table(folder, "demand", ["product", *weeks], demand)
+    minutes = dict.fromkeys(weeks, rng.choice([4800, 10080]))
+    demand = grid(names, weeks, lambda *_: rng.randint(200, 2000))
+    family = {name: at // 4 for at, name in enumerate(names)}
 
     def time(a, b):
-        return 0 if a == b else rng.choice([10, 25] if a // 4 == b // 4 else [45, 90, 180])
+        return 0 if a == b else rng.choice([10, 25] if family[a] == family[b] else [45, 90, 180])
 
-    times = [[name, *(time(a, b) for b in range(12))] for a, name in enumerate(names)]
-    write_table(folder, "changeovers", ["from", *names], times)
+    write_line(folder, products, minutes, demand, grid(names, names, time))
 
 
 def add_dear_product(folder, rng, _sequence):
@@ -59,7 +55,7 @@ def forbid_unused_changeovers(folder, rng, sequence):
 cost_ratios = {add_dear_product: [], add_messy_product: [], forbid_unused_changeovers: []}
 for seed in range(40):
     rng = random.Random(seed)
-    write_line("line", rng)
+    draw_line("line", rng)
     hourly_cost = [0, 30, 150, 600][seed % 4]
     report = run("line", hourly_cost, *EFFORT)
     lateness, cost = audit("line", hourly_cost, None, report)
