@@ -7,6 +7,7 @@ from collections import Counter, deque, namedtuple
 from fractions import Fraction
 from itertools import permutations, zip_longest
 
+PrintedRun = namedtuple("PrintedRun", "week product batches")
 Run = namedtuple("Run", "week product batches units changeover start end")
 
 
@@ -34,6 +35,12 @@ def cells(line):
     return re.split(" {2,}", line)
 
 
+def printed_runs(report):
+    """Returns the rows of the run list that the report begins with."""
+    rows = map(cells, report.split("\n\n")[0].split("\n")[2:])
+    return [PrintedRun(week, name, int(count.replace(",", ""))) for week, name, count, *_ in rows]
+
+
 def row(*values):
     """Returns the cells that a table should show for these values."""
     return [f"{value:,}" if isinstance(value, int) else value for value in values]
@@ -56,8 +63,7 @@ def filling_minutes(product, units):
 def audit_runs(block, products, weeks, changeovers, set_up_for, firm):
     """Takes only each run's week, product and batches on trust. Returns the runs."""
     runs, used, previous = [], Counter(), set_up_for
-    for week, name, count, *_ in map(cells, block.split("\n")[2:]):
-        batches = int(count.replace(",", ""))
+    for week, name, batches in printed_runs(block):
         units = batches * int(products[name]["batch_size"])
         changeover = 0 if previous in (None, name) else int(changeovers[previous][name])
         start = used[week] + changeover
@@ -294,8 +300,8 @@ def next_firm(folder, report, last_week):
     """Returns what --csv-through should print in place of this report, if no name needs quotes."""
     calendar = list(read_table(folder, "weeks"))
     first_weeks = calendar[: calendar.index(last_week) + 1]
-    runs = map(cells, report.split("\n\n")[0].split("\n")[2:])
-    rows = {(run[0], run[1]): int(run[2].replace(",", "")) for run in runs if run[0] in first_weeks}
+    runs = [run for run in printed_runs(report) if run.week in first_weeks]
+    rows = {(run.week, run.product): run.batches for run in runs}
     for key, batches in (read_firm(folder) or {}).items():
         assert rows.setdefault(key, batches) == batches, "a firm row changed"
     lines = [f"{week},{name},{batches}\n" for (week, name), batches in rows.items()]

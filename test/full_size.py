@@ -1,14 +1,12 @@
 #!/usr/bin/env python3
 """Runs the built program on thirty products, and on the largest numbers, and audits its plans."""
-import os
 import random
-import shutil
 import sys
 
 sys.dont_write_bytecode = True
-from harness import add_unordered_product, grid, plan, read_rows, write_line, write_table
-
-EXAMPLES = os.path.join(os.path.dirname(os.path.abspath(__file__)), "..", "examples")
+from harness import (
+    EXAMPLES, add_unordered_product, copy_drinks, grid, plan, read_rows, write_line, write_table
+)
 
 
 def write_extremes(folder, seed):
@@ -32,13 +30,13 @@ assert lateness == 0 and cost < 22_000, (lateness, float(cost))
 
 # A product that nobody has ordered makes little difference, whatever it would cost to hold. Even an
 # ordinary one changes the search's random choices, and then the plan costs about 22,050.
-shutil.copytree(f"{EXAMPLES}/drinks", "unordered")
+copy_drinks("unordered")
 add_unordered_product("unordered", "syrup", batch_size=50_000, holding_cost=5, changeover=45)
 lateness, cost = plan("unordered", 150)
 assert lateness == 0 and cost < 22_100, (lateness, float(cost))
 
 # Nor does a planner's 9999 for "never", from milk and oat drinks to sodas, teas and juices.
-shutil.copytree(f"{EXAMPLES}/drinks", "never")
+copy_drinks("never")
 header, *rows = read_rows("never", "changeovers")
 for row in rows:
     for at, to in enumerate(header):
@@ -49,8 +47,7 @@ lateness, cost = plan("never", 150)
 assert lateness == 0 and cost < 22_000, (lateness, float(cost))
 
 # With a third less time, there isn't enough.
-shutil.copytree(f"{EXAMPLES}/drinks", "short")
-write_table("short", "weeks", ["week", "minutes"], [[f"W{i:02}", 1600] for i in range(2, 15)])
+copy_drinks("short", 1600)
 for set_up_for in None, "milk-whole":
     lateness, _ = plan("short", 150, "--effort", "1000", set_up_for=set_up_for)
     assert lateness > 0

@@ -5,6 +5,8 @@ import subprocess
 
 from audit import alerts, audit, next_firm
 
+EXAMPLES = os.path.join(os.path.dirname(os.path.abspath(__file__)), "..", "examples")
+DRINKS_WEEKS = [f"W{i:02}" for i in range(2, 15)]
 PRODUCT_COLUMNS = (
     "product units_per_hour batch_size shelf_life_weeks holding_cost opening_stock opening_weeks_left"
 ).split()
@@ -63,11 +65,16 @@ def add_unordered_product(folder, name, batch_size, holding_cost, changeover):
         write_table(folder, table, rows[0], rows[1:])
 
 
+def copy_drinks(folder, minutes=None, **other_weeks):
+    """Copies examples/drinks. Any `minutes` are for every week, but for those named, as in W07=0."""
+    shutil.copytree(f"{EXAMPLES}/drinks", folder)
+    if minutes is not None:
+        write_weeks(folder, {week: other_weeks.get(week, minutes) for week in DRINKS_WEEKS})
+
+
 def write_drinks_cycle(folder):
     """Writes drinks with ample time, and "never" but within a family or to the next in one cycle."""
-    drinks = os.path.join(os.path.dirname(os.path.abspath(__file__)), "..", "examples", "drinks")
-    shutil.copytree(drinks, folder)
-    write_table(folder, "weeks", ["week", "minutes"], [[f"W{i:02}", 7200] for i in range(2, 15)])
+    copy_drinks(folder, 7200)
     header, *rows = read_rows(folder, "changeovers")
     for a, row in enumerate(rows):
         row[1:] = [9999 if (b // 5 - a // 5) % 6 > 1 else time for b, time in enumerate(row[1:])]

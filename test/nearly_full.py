@@ -1,18 +1,12 @@
 #!/usr/bin/env python3
 """Checks that dear cleaning makes nothing late on a line that only just has the time."""
-import os
-import shutil
 import sys
 
 sys.dont_write_bytecode = True
-from harness import plan, write_table
-
-EXAMPLES = os.path.join(os.path.dirname(os.path.abspath(__file__)), "..", "examples")
+from harness import copy_drinks, plan
 
 # With free cleaning this line is on time, whether it starts clean or set up for milk.
-shutil.copytree(f"{EXAMPLES}/drinks", "line")
-weeks = [[f"W{i:02}", 1380 if i == 7 else 2300] for i in range(2, 15)]
-write_table("line", "weeks", ["week", "minutes"], weeks)
+copy_drinks("line", 2300, W07=1380)
 
 # Cost still counts. At this price, the plan for free cleaning would come to about 106,000.
 lateness, cost = plan("line", 1000)

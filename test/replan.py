@@ -1,22 +1,18 @@
 #!/usr/bin/env python3
 """Plans a line, makes some of its runs firm, and audits the plan that's made around them."""
-import os
 import resource
-import shutil
 import sys
 from pathlib import Path
 
 sys.dont_write_bytecode = True
-from audit import audit, cells
-from harness import grid, plan, run, run_for_csv, write_firm, write_line
-
-EXAMPLES = os.path.join(os.path.dirname(os.path.abspath(__file__)), "..", "examples")
+from audit import audit, printed_runs
+from harness import (
+    DRINKS_WEEKS, EXAMPLES, copy_drinks, grid, plan, run, run_for_csv, write_firm, write_line
+)
 
 
 def make_firm(folder, report, weeks):
-    runs = [cells(line) for line in report.split("\n\n")[0].split("\n")[2:]]
-    rows = [[week, name, batches.replace(",", "")] for week, name, batches, *_ in runs if week in weeks]
-    write_firm(folder, rows)
+    write_firm(folder, [listed for listed in printed_runs(report) if listed.week in weeks])
 
 
 def processor_time():
@@ -24,7 +20,7 @@ def processor_time():
     return resource.getrusage(resource.RUSAGE_CHILDREN).ru_utime
 
 
-shutil.copytree(f"{EXAMPLES}/drinks", "line")
+copy_drinks("line")
 report = run("line", 150, set_up_for="milk-whole")
 first_time = processor_time()
 _, first_cost = audit("line", 150, "milk-whole", report)
@@ -41,7 +37,7 @@ printed = run_for_csv(f"{EXAMPLES}/drinks", report, "W03", 150, set_up_for="milk
 assert printed == Path("line/firm.csv").read_bytes() and printed.count(b"\n") == 1 + 33
 
 # With every run firm and every week frozen, the plan is the first one.
-make_firm("line", report, [f"W{i:02}" for i in range(2, 15)])
+make_firm("line", report, DRINKS_WEEKS)
 assert plan("line", 150, set_up_for="milk-whole", freeze_through="W14") == (0, first_cost)
 
 # Unless their weeks are frozen, the runs may be put in a better order.

@@ -1,14 +1,10 @@
 #!/usr/bin/env python3
 """Checks that thirty products are well sequenced where cleaning is a small part of the cost, or none."""
-import os
-import shutil
 import sys
 
 sys.dont_write_bytecode = True
 from audit import audit, cells
-from harness import grid, run, write_line, write_table
-
-EXAMPLES = os.path.join(os.path.dirname(os.path.abspath(__file__)), "..", "examples")
+from harness import copy_drinks, grid, run, write_line
 
 
 def totals(folder, hourly_cost):
@@ -36,7 +32,6 @@ lateness, minutes, holding = totals("dear", 50)
 assert lateness == 0 and holding == 0 and minutes <= 5500, (lateness, minutes, holding)
 
 # With ample time and free cleaning, drinks holds the least stock that whole batches allow.
-shutil.copytree(f"{EXAMPLES}/drinks", "free")
-write_table("free", "weeks", ["week", "minutes"], [[f"W{i:02}", 7200] for i in range(2, 15)])
+copy_drinks("free", 7200)
 lateness, minutes, holding = totals("free", 0)
 assert lateness == 0 and holding == 2716.60 and minutes <= 7715, (lateness, minutes, holding)

@@ -11,7 +11,7 @@ import statistics
 import sys
 
 sys.dont_write_bytecode = True
-from audit import audit, cells
+from audit import audit, printed_runs
 from harness import add_unordered_product, grid, plan, read_rows, run, write_line, write_table
 
 EFFORT = "--effort", "2000"
@@ -59,7 +59,7 @@ for seed in range(40):
     hourly_cost = [0, 30, 150, 600][seed % 4]
     report = run("line", hourly_cost, *EFFORT)
     lateness, cost = audit("line", hourly_cost, None, report)
-    sequence = [cells(line)[1] for line in report.split("\n\n")[0].split("\n")[2:]]
+    sequence = [listed.product for listed in printed_runs(report)]
 
     for change, ratios in cost_ratios.items():
         shutil.copytree("line", "changed", dirs_exist_ok=True)
