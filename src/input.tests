@@ -72,6 +72,20 @@ test "a column of products.csv with no heading has to be empty" {
     == "products.csv: line 3: column 8 has a value, but no heading"
 }
 
+test "of two mistakes in products.csv, a row's cells come before its stray columns" {
+  unknown = `products.csv: the column "note" isn't one of `
+  expect with_products(",note\n") == "products.csv: there are no products"
+  expect with_products(",note\ncola,x,1,8,0,40,\n")
+    .starts_with(`products.csv: line 2, column "units_per_hour"`)
+  expect with_products(",note\ncola,1,1,8,0,40,\nlime,x,1,2,0,0,\n").starts_with(unknown)
+
+  // The stray columns go from left to right.
+  expect with_products(",,note\ncola,1,1,8,0,40,1,\n")
+    == "products.csv: line 2: column 7 has a value, but no heading"
+  expect with_products(",note,\ncola,1,1,8,0,40,,1\n").starts_with(unknown)
+  expect with_products(",,note\ncola,1,1,8,0,40,,\nlime,1,1,2,0,0,1,\n").starts_with(unknown)
+}
+
 test "the headings of products.csv may be padded, and in any order" {
   products = "\u{feff} opening_weeks_left\t,{heading}\r\n3,cola,1,1,8,0,40\r\n,lime,1,1,2,0,0\r\n"
   expect parse(Sheets { ..good(), products }, 0).products.map(item => item.opening_life) == [3, 2]
@@ -258,6 +272,14 @@ test "firm.csv has just its three columns, even if it has no rows" {
   expect with_firm("week,product,batches,week")
     == "firm.csv: two columns have the same name, on line 1"
   expect with_firm(each("", ",,\n")) == "firm.csv: the file is empty"
+}
+
+test "of two mistakes in firm.csv, an unknown heading comes first, and then a missing one" {
+  expect with_firm("week,,product,note\nW1,1,,")
+    == `firm.csv: the column "note" isn't one of week, product, batches`
+  expect with_firm("week,,product\nW1,1,") == `firm.csv: there's no column for "batches"`
+  expect with_firm("week,,product,batches\nW1,1,cola,x")
+    .starts_with(`firm.csv: line 2, column "batches": `)
 }
 
 test "a firm row's week and product have to be known, and given once" {
