@@ -39,6 +39,14 @@ ProductRow is csv.Csv
 WeekRow is csv.Csv
 NamedFirmRow is csv.Csv
 
+// What each file of records allows. A column that its record has no field for is a stray. Strays
+// are mostly refused, since a misspelled heading would pass for leaving an optional column out.
+table RecordFile | sheet: Sheet | needs_rows: Bool | ignores_strays: Bool | optional: [Str] {
+  products       | :products    | true             | false                | ["opening_weeks_left"]
+  weeks          | :weeks       | true             | true                 | []
+  firm           | :firm        | false            | false                | []
+}
+
 data Row { line: Size, cells: List<Text> }
 
 // A file without its blank rows and columns. The header is the first of `rows`, and `columns` has
@@ -127,64 +135,57 @@ fn Table.to_csv(self) -> Text {
   text
 }
 
-fn records<T: csv.Csv + Owned>(sheet: Sheet, text: Str) -> List<T> fails Mistake {
-  options = csv.RecordOptions { trim_cells: true, allow_missing: ["opening_weeks_left"] }
+// Mistakes are found a row at a time: first in the record's own cells, and then in the strays.
+fn records<T: csv.Csv + Owned>(file: RecordFile, text: Str) -> List<T> fails Mistake {
+  sheet = file.sheet
   used = read_table(sheet, text)
   used_text = used.to_csv()
-  var rows = List<T>()
-  {
-    var reader = csv.named_reader(used_text, ',')
-    if sheet is :firm {
-      require_columns(sheet, reader, used.columns, csv.column_names<T>())
-    }
+  var reader = csv.named_reader(used_text, ',') catch e { fail mistake(sheet, "{e}") }
+  headings = reader.names.map(name => copy name.trim_chars(padding))
+  known = csv.column_names<T>()
+  strays = if file.ignores_strays { [] } else { stray_positions(headings, known) }
+  if not file.needs_rows { check_header(file, headings, strays, known) }
 
-    while reader.next() {
-      rows.push(reader.decode<T>(options))
-      if sheet is :products | :firm {
-        refuse_unknown_columns(sheet, reader, used.columns, csv.column_names<T>())
+  options = csv.RecordOptions { trim_cells: true, allow_missing: file.optional }
+  var rows = List<T>()
+  while reader.next() catch e { fail mistake(sheet, "{e}") } {
+    rows.push(reader.decode<T>(options) catch e {
+      fail mistake(sheet, "line {e.line}, column \"{e.column}\": {e.message}")
+    })
+
+    // A stray column is only let through if it has neither a heading nor a value.
+    for at in strays {
+      if not headings[at].is_empty() { fail unknown_column(sheet, headings[at], known) }
+      if not reader.row[at].is_blank() {
+        column = used.columns[at] + 1
+        fail mistake(sheet, "line {reader.line}: column {column} has a value, but no heading")
       }
     }
-  } catch e {
-    fail mistake(sheet, match e {
-      csv.ParseError(syntax) => "{syntax}"
-      csv.RecordError(cell) => "line {cell.line}, column \"{cell.column}\": {cell.message}"
-      Mistake(heading) => heading.message
-    })
   }
 
-  if rows.is_empty() and sheet is not :firm { fail mistake(sheet, "there are no {sheet.name}") }
+  if file.needs_rows and rows.is_empty() { fail mistake(sheet, "there are no {sheet.name}") }
   rows
 }
 
-// Checks the header of a file that may have no rows, since no row would then show a mistake in it.
-fn require_columns(sheet: Sheet, reader: csv.Reader, columns: [Size], known: [Text]) fails Mistake {
-  if columns.is_empty() { fail mistake(sheet, "the file is empty") }
-  refuse_unknown_columns(sheet, reader, columns, known)
+fn stray_positions(headings: [Text], known: [Text]) -> List<Size> {
+  List<Size>.filled_by(headings.size, at => at).filter(at => not known.has(headings[at]))
+}
+
+// Decoding a row shows a mistake in the header. This is for a file that may have no row to do that.
+fn check_header(file: RecordFile, headings: [Text], strays: [Size], known: [Text]) fails Mistake {
+  if headings.is_empty() { fail mistake(file.sheet, "the file is empty") }
+  if strays.first_where(at => not headings[at].is_empty()) is some(at) {
+    fail unknown_column(file.sheet, headings[at], known)
+  }
+
   for name in known {
-    if not reader.names.any(heading => heading.trim_chars(padding) == name) {
-      fail mistake(sheet, "there's no column for \"{name}\"")
-    }
+    if headings.has(name) or file.optional.has(name) { continue }
+    fail mistake(file.sheet, "there's no column for \"{name}\"")
   }
 }
 
-// A wrong heading on an optional column would pass for leaving that column out. A column with no
-// heading is let through where it's empty.
-fn refuse_unknown_columns(sheet: Sheet, reader: csv.Reader, columns: [Size], known: [Text])
-    fails Mistake {
-  for at, name in reader.names {
-    heading = name.trim_chars(padding)
-    if heading.is_empty() {
-      if reader.row.is_empty() or reader.row[at].is_blank() { continue }
-      fail mistake(
-        sheet,
-        "line {reader.line}: column {columns[at] + 1} has a value, but no heading",
-      )
-    }
-
-    if not known.has(heading) {
-      fail mistake(sheet, "the column \"{heading}\" isn't one of {known.join(", ")}")
-    }
-  }
+fn unknown_column(sheet: Sheet, heading: Str, known: [Text]) -> Mistake {
+  mistake(sheet, "the column \"{heading}\" isn't one of {known.join(", ")}")
 }
 
 fn positions(sheet: Sheet, names: [Text]) -> Map<Text, Size> fails Mistake {
