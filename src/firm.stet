@@ -25,17 +25,8 @@ fn overload(problem: Problem) -> Text? {
   none
 }
 
-// Returns whether the week's firm runs, in row order, wouldn't fit after even the shortest
-// changeover from another product. That's false if there's no other product.
-pub fn leaves_no_changeover(problem: Problem, week: Size) -> Bool {
-  runs = problem.firm_runs(week)
-  first = runs.first() else return false
-  others = List.filled_by(problem.products.size, id => id).filter(id => id != first.product)
-  nearest = others.min_by(id => problem.changeover(id, first.product)) else return false
-  minutes_needed(problem, nearest, runs) > problem.weeks[week].minutes
-}
-
-fn minutes_needed(problem: Problem, set_up_for: Size?, runs: [FirmRow]) -> i128 {
+// Returns the time for these runs in order, with their changeovers.
+pub fn minutes_needed(problem: Problem, set_up_for: Size?, runs: [FirmRow]) -> i128 {
   var needed: i128 = 0, previous = set_up_for
   for row in runs {
     needed += problem.changeover(previous, row.product)

@@ -1,12 +1,9 @@
-// Writes a Plan as text, for the planner to read.
-import printf
+// Lays out a Plan as text, for the planner to read.
 import unicode { Align }
-import ./firm
 import ./late { Entry, Late }
-import ./needs
 import ./plan { Plan, Slot }
-import ./problem { Problem, Product }
-import ./stock { StockWeek }
+import ./problem { Problem }
+import ./warnings
 
 const late_columns: List<Align> = [:left, :left, :right, :right]
 
@@ -15,7 +12,15 @@ pub fn render(plan: Plan) -> Text {
     result.contains(unicode.format_table(late_rows(plan), late_columns))
   }
 
-  [run_list(plan), projected_stock(plan), late_demand(plan), totals(plan)].join("\n")
+  entries = late.list(plan)
+  late_list = if entries.is_empty() { "LATE DEMAND\nNone.\n" } else { late_demand(plan) }
+  [
+    run_list(plan),
+    line_time(plan),
+    projected_stock(plan) + warnings.about_stock(plan),
+    late_list + warnings.about_lateness(plan.problem, entries),
+    totals(plan),
+  ].join("\n")
 }
 
 // Returns what the planner has to be told even without the report: all its warnings, and its late
@@ -25,11 +30,9 @@ pub fn alerts(plan: Plan) -> Text {
     result.contains(unicode.format_table(late_rows(plan), late_columns))
   }
 
-  if late.list(plan).is_empty() {
-    stock_warnings(plan)
-  } else {
-    stock_warnings(plan) + late_demand(plan)
-  }
+  entries = late.list(plan)
+  late_list = if entries.is_empty() { "" } else { late_demand(plan) }
+  warnings.about_stock(plan) + late_list + warnings.about_lateness(plan.problem, entries)
 }
 
 // The first `left_columns` are aligned left, and the rest are numbers.
@@ -40,8 +43,6 @@ fn columns(rows: [List<Text>], left_columns: Size, count: Size) -> Text {
     :right
   }))
 }
-
-fn printable(name: Str) -> Text { printf.replace_control_chars(name) }
 
 fn run_list(plan: Plan) -> Text {
   var rows: List<List<Text>> = [
@@ -66,7 +67,7 @@ fn run_list(plan: Plan) -> Text {
   }
 
   runs = if plan.slots.is_empty() { "No runs.\n" } else { columns(rows, 2, rows[0].size) }
-  "RUN LIST (times are line minutes from the start of the week)\n{runs}\n{line_time(plan)}"
+  "RUN LIST (times are line minutes from the start of the week)\n{runs}"
 }
 
 fn line_time(plan: Plan) -> Text {
@@ -95,80 +96,11 @@ fn projected_stock(plan: Plan) -> Text {
     }
   }
 
-  "PROJECTED STOCK (units)\n{columns(rows, 2, 8)}{stock_warnings(plan)}"
-}
-
-fn stock_warnings(plan: Plan) -> Text { expired_stock(plan) + expiring_leftovers(plan) }
-
-// Warns of opening stock that goes out of date before anyone orders it.
-fn expired_stock(plan: Plan) -> Text {
-  weeks = plan.problem.weeks
-  var warnings = ""
-  for id, product in plan.problem.products {
-    last = plan.stock[id].last() else continue
-    if product.opening_life > weeks.size or last.original == 0 { continue }
-
-    when = if weeks.get(product.opening_life) is some(week) {
-      "from {printable(week.name)} on"
-    } else {
-      "after {printable(weeks[weeks.size - 1].name)}"
-    }
-
-    warnings.add("Warning: the stock of {printable(product.name)} includes ")
-    warnings.add("{last.original.with_commas()} that can't ship {when}, ")
-    warnings.add("because the opening stock has expired.\n")
-  }
-
-  warnings
-}
-
-// Warns of stock from the runs that average demand wouldn't sell in date, once the plan has ended.
-// Any opening stock that's still in date sells first.
-fn expiring_leftovers(plan: Plan) -> Text {
-  weeks = plan.problem.weeks
-  var warnings = ""
-  for id, product in plan.problem.products {
-    last = plan.stock[id].last() else continue
-    var older_sales = Int(min(sales_after_plan(product, product.opening_life), last.original))
-    for made_in, left in leftovers(plan.stock[id]) {
-      if left == 0 { continue }
-
-      demand = sales_after_plan(product, made_in + product.shelf_life)
-      sales = Int(min(demand - older_sales, left))
-      older_sales += sales
-      if sales == left { continue }
-
-      warnings.add("Warning: the plan ends with {left.with_commas()} of {printable(product.name)} ")
-      warnings.add("made in {printable(weeks[made_in].name)}, ")
-      warnings.add("and at its average demand {(left - sales).with_commas()} would expire.\n")
-    }
-  }
-
-  warnings
-}
-
-// Returns what average demand would sell from the end of the plan until the week `expiry` begins.
-fn sales_after_plan(product: Product, expiry: Int) -> i128 {
-  weeks = product.demand.size
-  i128(product.demand.sum()) * max(expiry - weeks, 0) / weeks
-}
-
-// Returns what's left of each week's run when the plan ends. The oldest stock ships first.
-fn leftovers(weeks: [StockWeek]) -> List<Int> {
-  last = weeks.last() else return []
-  var undated = last.closing - last.original, left = List.filled(weeks.size, 0)
-  for week, now in reverse weeks {
-    left[week] = min(now.made, undated)
-    undated -= left[week]
-  }
-
-  left
+  "PROJECTED STOCK (units)\n{columns(rows, 2, 8)}"
 }
 
 fn late_demand(plan: Plan) -> Text {
-  earliest = late.list(plan).first()?.late.due else return "LATE DEMAND\nNone.\n"
-  listing = unicode.format_table(late_rows(plan), late_columns)
-  "LATE DEMAND\n{listing}{batch_warnings(plan.problem)}{firm_warnings(plan.problem, earliest)}"
+  "LATE DEMAND\n{unicode.format_table(late_rows(plan), late_columns)}"
 }
 
 spec fn has_late_demand(plan: Plan) -> Bool {
@@ -208,46 +140,6 @@ fn late_row(plan: Plan, entry: Entry) -> List<Text> {
     entry.late.units.with_commas(),
     describe_deliveries(plan.problem, entry.late),
   ]
-}
-
-// Explains the lateness that comes from a batch's size, which would otherwise look like a mistake
-// beside a week with idle time.
-fn batch_warnings(problem: Problem) -> Text {
-  var warnings = ""
-  for product in problem.products {
-    weeks = needs.net(product)
-    batch = "a batch of {printable(product.name)}"
-    for week, need in weeks {
-      needed_before = if week == 0 { 0 } else { weeks[week - 1].batches }
-      if need.batches <= max(need.most_batches, needed_before) { continue }
-      warnings.add("Warning: {batch} that's needed in {printable(problem.weeks[week].name)} ")
-      warnings.add("can't be made by then, because part of it would expire before it ships.\n")
-    }
-
-    minutes = product.run_minutes(1)
-    if weeks.any(need => need.batches > 0) and problem.weeks.all(week => week.minutes < minutes) {
-      warnings.add("Warning: {batch} takes {minutes.with_noun("minute", "minutes")}, ")
-      warnings.add("and no week has that many.\n")
-    }
-  }
-
-  warnings
-}
-
-// Points to firm runs that only fit if the line is already set up for them, or clean. No week
-// before them can then end with another product, which matters if one is open and has a late order.
-fn firm_warnings(problem: Problem, earliest_late: Size) -> Text {
-  var warnings = ""
-  for at, week in problem.weeks {
-    if at > max(earliest_late, problem.frozen_weeks) and firm.leaves_no_changeover(problem, at) {
-      warnings.add(
-        "Warning: the firm runs in {printable(week.name)} leave no time to change over, "
-      )
-      warnings.add("which may hold up earlier orders.\n")
-    }
-  }
-
-  warnings
 }
 
 fn describe_deliveries(problem: Problem, found: Late) -> Text {
