@@ -5,12 +5,18 @@ import ./plan { Plan, Slot }
 import ./problem { Problem }
 import ./warnings
 
-const late_columns: List<Align> = [:left, :left, :right, :right]
+data Column { heading: Text, align: Align }
+
+const late_columns: List<Column> = [
+  left("due"),
+  left("product"),
+  right("ordered"),
+  right("late"),
+  left("ships"),
+]
 
 pub fn render(plan: Plan) -> Text {
-  claim if has_late_demand(plan) {
-    result.contains(unicode.format_table(late_rows(plan), late_columns))
-  }
+  claim if has_late_demand(plan) { has_late_table(result, plan) }
 
   entries = late.list(plan)
   late_list = if entries.is_empty() { "LATE DEMAND\nNone.\n" } else { late_demand(plan) }
@@ -26,81 +32,85 @@ pub fn render(plan: Plan) -> Text {
 // Returns what the planner has to be told even without the report: all its warnings, and its late
 // list if anything is late.
 pub fn alerts(plan: Plan) -> Text {
-  claim if has_late_demand(plan) {
-    result.contains(unicode.format_table(late_rows(plan), late_columns))
-  }
+  claim if has_late_demand(plan) { has_late_table(result, plan) }
 
   entries = late.list(plan)
   late_list = if entries.is_empty() { "" } else { late_demand(plan) }
   warnings.about_stock(plan) + late_list + warnings.about_lateness(plan.problem, entries)
 }
 
-// The first `left_columns` are aligned left, and the rest are numbers.
-fn columns(rows: [List<Text>], left_columns: Size, count: Size) -> Text {
-  unicode.format_table(rows, List<Align>.filled_by(count, at => if at < left_columns {
-    :left
-  } else {
-    :right
-  }))
+fn left(heading: Str) -> Column { Column { heading, align: :left } }
+
+fn right(heading: Str) -> Column { Column { heading, align: :right } }
+
+fn lay_out(columns: [Column], rows: [List<Text>]) -> Text {
+  header: List<List<Text>> = [columns.map(column => column.heading)]
+  unicode.format_table(header + rows, columns.map(column => column.align))
+}
+
+fn cells(names: [Text], numbers: [Int]) -> List<Text> {
+  names + numbers.map(number => number.with_commas())
 }
 
 fn run_list(plan: Plan) -> Text {
-  var rows: List<List<Text>> = [
-    ["week", "product", "batches", "units", "changeover", "start", "end"],
-  ]
+  problem = plan.problem
+  var columns: List<Column> = [left("week"), left("product")]
+  columns += ["batches", "units", "changeover", "start", "end"].map(right)
+  if problem.has_firm_file { columns.push(right("firm")) }
+
+  var rows = List<List<Text>>()
   for slot in plan.slots {
-    numbers = [slot.run.batches, slot.units, slot.changeover, slot.start, slot.end]
-    names: List<Text> = [
-      plan.problem.weeks[slot.run.week].name,
-      plan.problem.products[slot.run.product].name,
-    ]
-    rows.push(names + numbers.map(number => number.with_commas()))
-  }
-
-  if plan.problem.has_firm_file {
-    rows[0].push("firm")
-    for at, slot in plan.slots {
-      rows[at + 1].push(
-        if plan.problem.is_firm(slot.run.product, slot.run.week) { "yes" } else { "no" }
-      )
+    run = slot.run
+    var row = cells(
+      [problem.weeks[run.week].name, problem.products[run.product].name],
+      [run.batches, slot.units, slot.changeover, slot.start, slot.end],
+    )
+    if problem.has_firm_file {
+      row.push(if problem.is_firm(run.product, run.week) { "yes" } else { "no" })
     }
+
+    rows.push(row)
   }
 
-  runs = if plan.slots.is_empty() { "No runs.\n" } else { columns(rows, 2, rows[0].size) }
+  runs = if rows.is_empty() { "No runs.\n" } else { lay_out(columns, rows) }
   "RUN LIST (times are line minutes from the start of the week)\n{runs}"
 }
 
 fn line_time(plan: Plan) -> Text {
-  var rows: List<List<Text>> = [["week", "runs", "filling", "changeover", "idle", "available"]]
+  columns = [left("week")] + ["runs", "filling", "changeover", "idle", "available"].map(right)
+  var rows = List<List<Text>>()
   for at, week in plan.problem.weeks {
     slots = plan.slots.filter(slot => slot.run.week == at)
     filling = slots.sum(slot => slot.end - slot.start)
     changeover = slots.sum(slot => slot.changeover)
-    numbers = [slots.size, filling, changeover, week.minutes - filling - changeover, week.minutes]
-    names: List<Text> = [week.name]
-    rows.push(names + numbers.map(number => number.with_commas()))
+    idle = week.minutes - filling - changeover
+    rows.push(cells([week.name], [slots.size, filling, changeover, idle, week.minutes]))
   }
 
-  "LINE TIME (minutes)\n{columns(rows, 1, 6)}"
+  "LINE TIME (minutes)\n{lay_out(columns, rows)}"
 }
 
 fn projected_stock(plan: Plan) -> Text {
-  var rows: List<List<Text>> = [
-    ["product", "week", "opening", "made", "shipped", "closing", "demand", "overdue"],
-  ]
+  columns = [left("product"), left("week")]
+    + ["opening", "made", "shipped", "closing", "demand", "overdue"].map(right)
+  var rows = List<List<Text>>()
   for id, product in plan.problem.products {
     for at, now in plan.stock[id] {
       numbers = [now.opening, now.made, now.shipped, now.closing, product.demand[at], now.overdue]
-      names: List<Text> = [product.name, plan.problem.weeks[at].name]
-      rows.push(names + numbers.map(number => number.with_commas()))
+      rows.push(cells([product.name, plan.problem.weeks[at].name], numbers))
     }
   }
 
-  "PROJECTED STOCK (units)\n{columns(rows, 2, 8)}"
+  "PROJECTED STOCK (units)\n{lay_out(columns, rows)}"
 }
 
-fn late_demand(plan: Plan) -> Text {
-  "LATE DEMAND\n{unicode.format_table(late_rows(plan), late_columns)}"
+fn late_demand(plan: Plan) -> Text { "LATE DEMAND\n{lay_out(late_columns, late_rows(plan))}" }
+
+// This doesn't go by `lay_out`, so that the claims would notice if that left out a row.
+spec fn has_late_table(text: Str, plan: Plan) -> Bool {
+  header: List<List<Text>> = [late_columns.map(column => column.heading)]
+  aligns = late_columns.map(column => column.align)
+  text.contains(unicode.format_table(header + late_rows(plan), aligns))
 }
 
 spec fn has_late_demand(plan: Plan) -> Bool {
@@ -127,8 +137,7 @@ fn late_rows(plan: Plan) -> List<List<Text>> {
     }
   }
 
-  header: List<List<Text>> = [["due", "product", "ordered", "late", "ships"]]
-  header + late.list(plan).map(entry => late_row(plan, entry))
+  late.list(plan).map(entry => late_row(plan, entry))
 }
 
 fn late_row(plan: Plan, entry: Entry) -> List<Text> {
@@ -170,7 +179,7 @@ fn totals(plan: Plan) -> Text {
     ["total cost", money(changeover + holding)],
   ]
 
-  "TOTALS\n{columns(rows, 1, 2)}"
+  "TOTALS\n{unicode.format_table(rows, [:left, :right])}"
 }
 
 // Divides an amount in millionths, which is how a Price is counted, and rounds it to hundredths.
