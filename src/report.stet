@@ -1,6 +1,7 @@
 // Lays out a Plan as text, for the planner to read.
 import unicode { Align }
 import ./late { Entry, Late }
+import ./money
 import ./plan { Plan, Slot }
 import ./problem { Problem }
 import ./warnings
@@ -162,31 +163,16 @@ fn describe_deliveries(problem: Problem, found: Late) -> Text {
 
 fn totals(plan: Plan) -> Text {
   minutes = plan.slots.sum(slot => slot.changeover)
-  changeover = cents(i128(plan.problem.changeover_cost.units) * minutes, 60)
-
-  var held: i128 = 0
-  for id, product in plan.problem.products {
-    held += i128(product.holding_cost.units) * plan.stock[id].sum(now => now.closing)
-  }
-
-  holding = cents(held, 1)
+  changeover = money.changeover_cost(plan.problem.changeover_cost, minutes)
+  holding = money.holding_cost(plan)
   rows: List<List<Text>> = [
     ["runs", plan.slots.size.with_commas()],
     ["late unit-weeks", plan.lateness().with_commas()],
     ["changeover minutes", minutes.with_commas()],
-    ["changeover cost", money(changeover)],
-    ["holding cost", money(holding)],
-    ["total cost", money(changeover + holding)],
+    ["changeover cost", money.text(changeover)],
+    ["holding cost", money.text(holding)],
+    ["total cost", money.text(changeover + holding)],
   ]
 
   "TOTALS\n{unicode.format_table(rows, [:left, :right])}"
-}
-
-// Divides an amount in millionths, which is how a Price is counted, and rounds it to hundredths.
-fn cents(millionths: i128, divisor: Int) -> i128 {
-  millionths.div_round(divisor * 10_000, :half_up) else panic("the divisor is positive")
-}
-
-fn money(amount: i128) -> Text {
-  "{amount / 100}.{Int(amount % 100).zero_pad(2)}".with_commas()
 }

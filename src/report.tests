@@ -53,9 +53,7 @@ test "opening stock that expires gets a warning" {
   expect text.contains("the stock of p0 includes 60 that can't ship from w1 on")
 }
 
-test "costs are rounded to hundredths, and may be huge" {
-  expect money(cents(4_999, 1)) == "0.00" and money(cents(5_000, 1)) == "0.01"
-
+test "costs may be huge" {
   most = 1_000_000_000
   product = Product { ..samples.product([0]), opening_stock: most, holding_cost: 1_000_000_000 }
   expect totals(Plan(samples.problem([product], [0]), [])).contains(" 1,000,000,000,000,000,000.00")
