@@ -65,8 +65,6 @@ fn quickest_way(draft: Draft, week: Size, taken: [Size], from: Size, to: Size) -
 // Returns the week to pull a batch forward from, if any may be. A run's only batch is a last
 // resort, since that run may be part of its own week's way round.
 pub fn source(draft: Draft, product: Size, week: Size) -> Size? {
-  if draft.is_fixed(product, week) { return none }
-
   var found: Size? = none
   for later in week + 1..=draft.unplanned() {
     if draft.movable(product, later, week) <= 0 { continue }

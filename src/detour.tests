@@ -1,4 +1,3 @@
-import ./load
 import ./plan { Run }
 import ./problem { Problem }
 import ./samples
@@ -16,7 +15,7 @@ fn cycle() -> Problem {
 
 test "a detour leads to a run, and on from it to the next week's first" {
   problem = cycle()
-  var draft = load.from_runs(problem, [Run { week: 1, product: 1, batches: 1 }])
+  var draft = Draft.from_runs(problem, [Run { week: 1, product: 1, batches: 1 }])
   draft.shift(2, draft.unplanned(), 0, 1)
   expect sequence(draft, 0) == [1, 2, 3, 0]
 }
@@ -37,6 +36,7 @@ test "there's no detour through a forbidden run, a batch that would expire or on
 test "a detour takes a run's only batch as a last resort" {
   problem = cycle()
   single = Run { week: 1, product: 1, batches: 1 }
-  expect source(load.from_runs(problem, [single, Run { ..single, week: 2, batches: 2 }]), 1, 0) == 2
-  expect source(load.from_runs(problem, [single, Run { ..single, week: 2 }]), 1, 0) == 1
+  expect source(Draft.from_runs(problem, [single, Run { ..single, week: 2, batches: 2 }]), 1, 0)
+    == 2
+  expect source(Draft.from_runs(problem, [single, Run { ..single, week: 2 }]), 1, 0) == 1
 }

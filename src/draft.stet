@@ -62,6 +62,23 @@ pub fn Draft.new(problem: Problem) -> Draft {
   draft
 }
 
+// Returns a draft with the runs of an earlier plan, in their order, for a search to go on from.
+pub fn Draft.from_runs(problem: Problem, runs: [Run]) -> Draft {
+  var draft = Draft(problem)
+  for run in runs {
+    if run.week < problem.frozen_weeks { continue }
+    if not draft.is_fixed(run.product, run.week) {
+      draft.shift(run.product, draft.unplanned(), run.week, run.batches)
+    }
+
+    // The sort is stable, so it just moves this run to the end of its week.
+    draft.reorder(run.week, (edit sequence) => sequence.sort_by(product => product == run.product))
+  }
+
+  draft.keep()
+  draft
+}
+
 pub fn Draft.unplanned(self) -> Size { @problem.weeks.size }
 
 pub fn Draft.score(self) -> Score { @state.score }
@@ -100,12 +117,15 @@ pub fn Draft.shortfall(self, product: Size, week: Size) -> Int {
 }
 
 // Returns whether a firm row or a frozen week keeps the product's batches from moving to this week.
-pub fn Draft.is_fixed(self, product: Size, week: Size) -> Bool {
+fn Draft.is_fixed(self, product: Size, week: Size) -> Bool {
   week != @unplanned() and @fixed[product][week] is not none
 }
 
-// Returns how many batches can go from one week to another without any run expiring.
+// Returns how many batches can go from one week to another without any run expiring, and without
+// changing a firm row or a frozen week.
 pub fn Draft.movable(self, product: Size, from: Size, to: Size) -> Int {
+  if @is_fixed(product, to) { return 0 }
+
   var count = @batches(product, from)
   for week in to..from {
     count = min(count, @needs[product][week].most_batches - @state.made[product][week])
@@ -123,7 +143,7 @@ pub fn Draft.room_for(self, product: Size, week: Size) -> Int {
 }
 
 // Makes `count` batches in week `to` and not in week `from`. This may overload a week. Around firm
-// runs, it may also leave batches for `drop_unneeded`. The caller has to ask `is_fixed` about `to`.
+// runs, it may also leave batches for `drop_unneeded`.
 pub fn Draft.shift(edit self, product: Size, from: Size, to: Size, count: Int) {
   require from != to, 1 <= count <= @movable(product, from, to)
 

@@ -1,4 +1,5 @@
 import ./plan { Plan }
+import ./planner
 import ./samples
 import ./scores
 
@@ -59,4 +60,22 @@ test "a batch is dropped once a firm run or an earlier batch leaves it of no use
   draft.shift(0, 0, 3, 1)
   draft.drop_unneeded(0)
   expect draft.runs().map(run => (run.week, run.batches)) == [(0, 1), (1, 1)]
+}
+
+test "no batch can move to a firm run, a firm row of 0 or a frozen week" {
+  line = samples.problem([samples.product([0, 0, 0, 300])], [600, 600, 600, 600])
+  problem = samples.with_firm(line, [(1, 0, 1), (2, 0, 0)], frozen_weeks: 1)
+  draft = Draft(problem)
+  expect List.filled_by(4, week => draft.movable(0, draft.unplanned(), week)) == [0, 0, 0, 2]
+}
+
+test "a draft can be given an earlier plan's runs" (seed: u64) {
+  problem = each(samples.awkward(seed, 4, 6), samples.awkward_firm(seed, 4, 6))
+  plan = planner.solve(problem, 5)
+  runs = plan.slots.map(slot => slot.run)
+  var draft = Draft.from_runs(problem, runs)
+  draft.undo()
+  expect draft.runs() == runs
+  expect draft.score().lateness == plan.lateness()
+  expect draft.score().changeover_minutes == scores.cleaning(plan)
 }

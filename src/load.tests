@@ -1,8 +1,6 @@
 import ./plan { Plan }
-import ./planner
 import ./problem { Minutes, Product }
 import ./samples
-import ./scores
 
 fn batches_by_week(product: Product, minutes: [Minutes]) -> List<Int> {
   problem = samples.problem([product], minutes)
@@ -29,15 +27,4 @@ test "the first plan obeys the rules" (seed: u64) {
   var draft = Draft(problem)
   load_weeks(edit draft)
   expect Plan(problem, draft.runs()).slots.size == draft.runs().size
-}
-
-test "a draft can be given an earlier plan's runs" (seed: u64) {
-  problem = each(samples.awkward(seed, 4, 6), samples.awkward_firm(seed, 4, 6))
-  plan = planner.solve(problem, 5)
-  runs = plan.slots.map(slot => slot.run)
-  var draft = from_runs(problem, runs)
-  draft.undo()
-  expect draft.runs() == runs
-  expect draft.score().lateness == plan.lateness()
-  expect draft.score().changeover_minutes == scores.cleaning(plan)
 }

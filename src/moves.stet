@@ -161,7 +161,7 @@ fn relocate(edit draft: Draft, product: Size, from: Size, to: Size) {
 // Without `inline`, the whole search takes a few percent longer.
 inline fn shift_up_to(edit draft: Draft, product: Size, from: Size, to: Size, wanted: Int) {
   count = min(wanted, draft.movable(product, from, to))
-  if count <= 0 or draft.is_fixed(product, to) { return }
+  if count <= 0 { return }
 
   draft.shift(product, from, to, count)
   if not draft.problem.firm.is_empty() { draft.drop_unneeded(product) }

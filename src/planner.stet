@@ -31,7 +31,7 @@ pub fn solve(problem: Problem, effort: Size) -> Plan {
   if priced.lateness() <= free.lateness() { return priced }
 
   // That plan cleans too often for this price, so a shorter search goes on from it.
-  draft = load.from_runs(problem, free.slots.map(slot => slot.run))
+  draft = Draft.from_runs(problem, free.slots.map(slot => slot.run))
   cheaper = improve(problem, draft, effort.ceil_div(4))
   if cheaper.lateness() > free.lateness() { panic("the search added lateness") }
   cheaper

@@ -2,7 +2,6 @@
 // don't, with fewer of those as it goes on. Every draft on the way fits the line's time.
 import random { Rng }
 import ./draft { Draft, Score }
-import ./load
 import ./moves
 import ./plan { Run }
 import ./problem { Problem, Product, shift_minutes, to_float }
@@ -39,7 +38,7 @@ pub fn improve(take draft: Draft, seed: u64, late_weight: F64?, steps: Size) -> 
 
   // Exploring may have passed through a less late plan, and then got stuck away from it.
   if 0 < best.rank.0 < draft.score().lateness {
-    var resumed = load.from_runs(draft.problem, best.runs)
+    var resumed = Draft.from_runs(draft.problem, best.runs)
     anneal(edit resumed, edit best, edit rng, settling(draft.problem), steps.ceil_div(16))
   }
 
@@ -50,14 +49,14 @@ pub fn improve(take draft: Draft, seed: u64, late_weight: F64?, steps: Size) -> 
 // goes on from its best plan, and saves what cleaning it can without holding any more.
 fn cut_cleaning(problem: Problem, take best: Found, edit rng: Rng, steps: Size) -> Found {
   if typical_cleaning(problem) * minute_cost(problem) <= typical_holding(problem) {
-    var trial = load.from_runs(problem, best.runs)
+    var trial = Draft.from_runs(problem, best.runs)
     anneal(edit trial, edit best, edit rng, trimming(problem), steps.ceil_div(16))
   }
 
   // A try at a week's order looks at each pair of its runs. This keeps it to a small part of the
   // time.
   steps_per_try = 100 + problem.products.size * problem.products.size
-  var draft = load.from_runs(problem, best.runs)
+  var draft = Draft.from_runs(problem, best.runs)
   sequence.improve(edit draft, edit rng, steps / steps_per_try)
   Found { rank: rank(draft), runs: draft.runs() }
 }
