@@ -4,6 +4,7 @@
 import random { Rng }
 import ./detour
 import ./draft { Draft }
+import ./swaps { Swap }
 
 // How many more changes may follow one that overloads a week, to make it fit.
 const max_repairs = 3
@@ -37,19 +38,20 @@ fn change(edit draft: Draft, edit rng: Rng, week: Size) {
   }
 }
 
-// Moves some neighboring runs to another place in their week, and may reverse them.
+// Swaps two neighboring groups of a week's runs. Half the time, it also reverses one of them.
 fn resequence(edit draft: Draft, edit rng: Rng, week: Size) {
   size = draft.sequence(week).size
   if size < 2 { return }
 
-  start = rng.below(size - 1)
-  middle = rng.between(start + 1, size - 1)
-  end = rng.between(middle + 1, size)
-  variant = rng.below(4)
+  swap = Swap.pick(edit rng, size)
   draft.reorder(week, (edit sequence) => {
-    if variant != 0 { sequence[start..middle].reverse() }
-    if variant != 1 { sequence[middle..end].reverse() }
-    sequence[start..end].reverse()
+    match rng.below(4) {
+      0 => sequence[swap.start..swap.middle].reverse()
+      1 => sequence[swap.middle..swap.end].reverse()
+      else => {}
+    }
+
+    swap.apply(edit sequence)
   })
 }
 

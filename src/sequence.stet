@@ -4,9 +4,7 @@
 import random { Rng }
 import ./draft { Draft }
 import ./problem { Problem }
-
-// Exchanges two neighboring groups of a week's runs, start..middle and middle..end.
-data Swap { start: Size, middle: Size, end: Size }
+import ./swaps { Swap }
 
 // A week's order, with the products that the line runs before and after it. Gap 0 comes before its
 // first run, and gap `runs.size` after its last.
@@ -41,11 +39,7 @@ pub fn improve(edit draft: Draft, edit rng: Rng, tries: Size) {
 fn rearrange(edit draft: Draft, edit rng: Rng, weeks: [Size]) {
   before = draft.score().changeover_minutes
   size = draft.sequence(weeks[0]).size
-  for _ in 0..min(size - 1, 2) {
-    start = rng.below(size - 1)
-    middle = rng.between(start + 1, size - 1)
-    apply(edit draft, weeks[0], Swap { start, middle, end: rng.between(middle + 1, size) })
-  }
+  for _ in 0..min(size - 1, 2) { apply(edit draft, weeks[0], Swap.pick(edit rng, size)) }
 
   for at, week in weeks {
     next = if at == weeks.size - 1 { draft.first_run_after(week) } else { none }
@@ -72,10 +66,7 @@ fn move_single_runs(edit draft: Draft, week: Size) {
 }
 
 fn apply(edit draft: Draft, week: Size, swap: Swap) {
-  draft.reorder(
-    week,
-    (edit runs) => runs[swap.start..swap.end].rotate_left(swap.middle - swap.start),
-  )
+  draft.reorder(week, (edit runs) => swap.apply(edit runs))
 }
 
 fn keep_if_within(edit draft: Draft, minutes: Int) {
