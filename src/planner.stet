@@ -32,7 +32,7 @@ pub fn solve(problem: Problem, effort: Size) -> Plan {
 
   // That plan cleans too often for this price, so a shorter search goes on from it.
   draft = Draft.from_runs(problem, free.slots.map(slot => slot.run))
-  cheaper = improve(problem, draft, effort.ceil_div(4))
+  cheaper = best_of_searches(problem, draft, effort.ceil_div(4))
   if cheaper.lateness() > free.lateness() { panic("the search added lateness") }
   cheaper
 }
@@ -52,13 +52,14 @@ fn from_scratch(problem: Problem, effort: Size) -> Plan {
 
   var draft = Draft(problem)
   load.load_weeks(edit draft)
-  improve(problem, draft, effort)
+  best_of_searches(problem, draft, effort)
 }
 
-fn improve(problem: Problem, draft: Draft, effort: Size) -> Plan {
+fn best_of_searches(problem: Problem, draft: Draft, effort: Size) -> Plan {
   steps = effort * problem.products.size * (problem.weeks.size - problem.frozen_weeks)
   chosen = if problem.firm.is_empty() { searches } else { firm_searches }
-  found = parallel.map(chosen, ((seed, weight)) => search.improve(copy draft, seed, weight, steps))
+  found =
+    parallel.map(chosen, ((seed, weight)) => search.best_from(copy draft, seed, weight, steps))
   best = found.min_by(each => each.rank) else panic("there's at least one search")
   Plan(problem, best.runs) catch broken { panic("the planner broke a rule: {broken}") }
 }

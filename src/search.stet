@@ -1,5 +1,14 @@
-// Improves a draft by simulated annealing: it keeps each random change that helps, and some that
-// don't, with fewer of those as it goes on. Every draft on the way fits the line's time.
+// Searches from a draft for the best plan that it can find. Every draft on the way fits the line's
+// time. There are six phases:
+// 1. Exploring roams widely, and may put up with more lateness for a while.
+// 2. Making room takes cleaning to be free, if there are firm rows and the draft is still late.
+// 3. Settling cuts the cost, and adds no lateness.
+// 4. Resuming settles again from the best plan, if that's late and the draft has ended later still.
+// 5. Trimming saves cleaning without holding any more, if holding outweighs cleaning.
+// 6. Sequencing orders each week's runs, and leaves none that has a quicker place in its week.
+//
+// The first five are simulated annealing: they keep each random change that helps, and some that
+// don't, as far as the temperature allows.
 import random { Rng }
 import ./draft { Draft, Score }
 import ./moves
@@ -7,11 +16,19 @@ import ./plan { Run }
 import ./problem { Problem, Product, shift_minutes, to_float }
 import ./sequence
 
-// The best runs that a search found. A lower rank is better: it has the lateness, then the cost,
-// and then the changeover minutes.
-pub data Found { rank: (Int, F64, Int), runs: List<Run> }
+// A lower rank is better, by the first field that differs.
+pub data Rank {
+  lateness: Int,
+  cost: F64,  // In sixtieths of a millionth, where it's a whole number, so that ties can be seen.
+  changeover_minutes: Int,
+}
 
-// How one part of a search judges changes.
+Rank is Ordered
+
+// The best runs that a search has found.
+pub data Found { rank: Rank, runs: List<Run> }
+
+// How a phase of annealing judges changes.
 data Stage {
   minute_price: F64,
   late_price: F64?,             // For a unit-week. If it's none, no saving is worth any lateness.
@@ -20,58 +37,38 @@ data Stage {
   last_temperature: F64,
 }
 
-// A search that never accepts more lateness gets stuck on a crowded line. So if it has a
-// `late_weight`, it first explores with lateness as just another cost. At a weight of 1, being a
-// week late with a minute's output costs as much as a minute of cleaning.
-pub fn improve(take draft: Draft, seed: u64, late_weight: F64?, steps: Size) -> Found {
-  var rng = random.new(seed)
-  var best = Found { rank: rank(draft), runs: draft.runs() }
+// Exploring and settling share the `steps`, and each other phase adds to them.
+pub fn best_from(take draft: Draft, seed: u64, late_weight: F64?, steps: Size) -> Found {
+  problem = draft.problem
+  var rng = random.new(seed), best = found(draft)
+
   half = steps.ceil_div(2)
-  anneal(edit draft, edit best, edit rng, exploring(draft.problem, late_weight), half)
-  spent = if draft.problem.firm.is_empty() {
+  anneal(edit draft, edit best, edit rng, exploring(problem, late_weight), half)
+  room_steps = if problem.firm.is_empty() {
     0
   } else {
     make_room(edit draft, edit best, edit rng, half)
   }
 
-  anneal(edit draft, edit best, edit rng, settling(draft.problem), half - spent / 2)
+  // Settling pays for half of the steps that making room took. So it keeps at least a quarter of
+  // all the steps, and the search grows by at most a quarter.
+  anneal(edit draft, edit best, edit rng, settling(problem), half - room_steps / 2)
 
-  // Exploring may have passed through a less late plan, and then got stuck away from it.
-  if 0 < best.rank.0 < draft.score().lateness {
-    var resumed = Draft.from_runs(draft.problem, best.runs)
-    anneal(edit resumed, edit best, edit rng, settling(draft.problem), steps.ceil_div(16))
+  // Resuming: exploring may have passed through a less late plan, and then got stuck away from it.
+  if 0 < best.rank.lateness < draft.score().lateness {
+    polish(problem, edit best, edit rng, settling(problem), steps)
   }
 
-  cut_cleaning(draft.problem, best, edit rng, steps)
-}
-
-// Where holding outweighs cleaning, the search has been too coarse to notice a changeover. So this
-// goes on from its best plan, and saves what cleaning it can without holding any more.
-fn cut_cleaning(problem: Problem, take best: Found, edit rng: Rng, steps: Size) -> Found {
-  if typical_cleaning(problem) * minute_cost(problem) <= typical_holding(problem) {
-    var trial = Draft.from_runs(problem, best.runs)
-    anneal(edit trial, edit best, edit rng, trimming(problem), steps.ceil_div(16))
+  if holding_outweighs_cleaning(problem) {
+    polish(problem, edit best, edit rng, trimming(problem), steps)
   }
 
-  // A try at a week's order looks at each pair of its runs. This keeps it to a small part of the
-  // time.
-  steps_per_try = 100 + problem.products.size * problem.products.size
-  var draft = Draft.from_runs(problem, best.runs)
-  sequence.improve(edit draft, edit rng, steps / steps_per_try)
-  Found { rank: rank(draft), runs: draft.runs() }
+  sequence_runs(problem, best.runs, edit rng, steps)
 }
 
-// Firm runs from an earlier plan can leave the other weeks only just enough time. The stock that's
-// held to save on cleaning then crowds out the last few orders. So while the draft is late, this
-// searches as if cleaning were free. Returns how many of the steps it took.
+// Searches in rounds while the draft is late, for up to `steps`. Returns how many it took.
 fn make_room(edit draft: Draft, edit best: Found, edit rng: Rng, steps: Size) -> Size {
-  temperature = 0.15 * typical_saving(draft.problem, 0.0)
-  stage = Stage {
-    minute_price: 0.0,
-    late_price: none,
-    first_temperature: temperature,
-    last_temperature: temperature,
-  }
+  stage = making_room(draft.problem)
 
   // The cost drifts up meanwhile, so the draft only follows the trial when that gets less late.
   var trial = copy draft, spent = 0
@@ -85,6 +82,25 @@ fn make_room(edit draft: Draft, edit best: Found, edit rng: Rng, steps: Size) ->
   spent
 }
 
+// Goes on from the best plan so far. That needs few changes, so this takes only a sixteenth as many
+// steps as the search was given, which adds little to its time.
+fn polish(problem: Problem, edit best: Found, edit rng: Rng, stage: Stage, search_steps: Size) {
+  var draft = Draft.from_runs(problem, best.runs)
+  anneal(edit draft, edit best, edit rng, stage, search_steps.ceil_div(16))
+}
+
+fn sequence_runs(problem: Problem, runs: [Run], edit rng: Rng, search_steps: Size) -> Found {
+  // A try at a week's order looks at each pair of its runs. This keeps it to a small part of the
+  // time.
+  steps_per_try = 100 + problem.products.size * problem.products.size
+  var draft = Draft.from_runs(problem, runs)
+  sequence.try_new_orders(edit draft, edit rng, search_steps / steps_per_try)
+
+  // Every plan has to end with this, at any cost or effort, so that no run has a quicker place.
+  sequence.move_runs_to_quicker_places(edit draft)
+  found(draft)
+}
+
 fn anneal(edit draft: Draft, edit best: Found, edit rng: Rng, stage: Stage, steps: Size) {
   var temperature = stage.first_temperature
   cooling = (stage.last_temperature / stage.first_temperature).pow(1.0 / F64(steps))
@@ -96,7 +112,7 @@ fn anneal(edit draft: Draft, edit best: Found, edit rng: Rng, stage: Stage, step
     if draft.overloaded_week() is none
         and stage.accepts(before, draft.score(), temperature, edit rng) {
       draft.keep()
-      if rank(draft) < best.rank { best = Found { rank: rank(draft), runs: draft.runs() } }
+      if rank(draft) < best.rank { best = found(draft) }
     } else {
       draft.undo()
     }
@@ -116,11 +132,16 @@ fn Stage.accepts(self, before: Score, after: Score, temperature: F64, edit rng: 
   rise <= 0.0 or rng.float() < (-rise / temperature).exp()
 }
 
-// The cost is in sixtieths of a millionth, where it's a whole number, so that ties can be seen.
-fn rank(draft: Draft) -> (Int, F64, Int) {
+fn found(draft: Draft) -> Found { Found { rank: rank(draft), runs: draft.runs() } }
+
+fn rank(draft: Draft) -> Rank {
   score = draft.score()
   cleaning = F64(score.changeover_minutes) * F64(draft.problem.changeover_cost.units)
-  (score.lateness, cleaning + 60.0 * holding_millionths(score), score.changeover_minutes)
+  Rank {
+    lateness: score.lateness,
+    cost: cleaning + 60.0 * holding_millionths(score),
+    changeover_minutes: score.changeover_minutes,
+  }
 }
 
 // This drops the rounding errors of the running total.
@@ -132,6 +153,10 @@ fn cost(score: Score, minute_price: F64) -> F64 {
 
 fn minute_cost(problem: Problem) -> F64 { to_float(problem.changeover_cost) / 60.0 }
 
+// A search that never accepts more lateness gets stuck on a crowded line. So if it has a
+// `late_weight`, it explores with lateness as just another cost. At a weight of 1, being a week
+// late with a minute's output costs as much as a minute of cleaning.
+//
 // The temperatures here and in `settling` were tuned on lines of thirty products.
 fn exploring(problem: Problem, late_weight: F64?) -> Stage {
   minute_price = minute_worth(problem)
@@ -145,6 +170,18 @@ fn exploring(problem: Problem, late_weight: F64?) -> Stage {
   }
 }
 
+// Firm runs from an earlier plan can leave the other weeks only just enough time. The stock that's
+// held to save on cleaning then crowds out the last few orders. So this takes cleaning to be free.
+fn making_room(problem: Problem) -> Stage {
+  temperature = 0.15 * typical_saving(problem, 0.0)
+  Stage {
+    minute_price: 0.0,
+    late_price: none,
+    first_temperature: temperature,
+    last_temperature: temperature,
+  }
+}
+
 fn settling(problem: Problem) -> Stage {
   scale = typical_saving(problem, minute_cost(problem))
   Stage {
@@ -153,6 +190,12 @@ fn settling(problem: Problem) -> Stage {
     first_temperature: 0.08 * scale,
     last_temperature: 0.004 * scale,
   }
+}
+
+// The temperatures so far follow the larger of the two costs. Where that's holding, they're too
+// coarse to notice a changeover, which is what trimming makes up for.
+fn holding_outweighs_cleaning(problem: Problem) -> Bool {
+  typical_cleaning(problem) * minute_cost(problem) <= typical_holding(problem)
 }
 
 fn trimming(problem: Problem) -> Stage {

@@ -10,12 +10,9 @@ import ./swaps { Swap }
 // first run, and gap `runs.size` after its last.
 data Order { problem: read Problem, before: Size?, runs: [Size], after: Size? }
 
-// Makes about `tries` tries at a week's order. Afterward, no run can move to a place in its week
-// that fits and takes less cleaning, unless that week is frozen.
-pub fn improve(edit draft: Draft, edit rng: Rng, tries: Size) {
-  weeks = List<Size>
-    .filled_by(draft.unplanned(), week => week)
-    .filter(week => week >= draft.problem.frozen_weeks and not draft.sequence(week).is_empty())
+// Makes about `tries` tries at a week's order.
+pub fn try_new_orders(edit draft: Draft, edit rng: Rng, tries: Size) {
+  weeks = weeks_to_order(draft)
   if weeks.is_empty() { return }
 
   var tried = 0
@@ -25,6 +22,12 @@ pub fn improve(edit draft: Draft, edit rng: Rng, tries: Size) {
     rearrange(edit draft, edit rng, span)
     tried += span.size
   }
+}
+
+// Afterward, no run can move to a place in its week that fits and takes less cleaning, unless that
+// week is frozen.
+pub fn move_runs_to_quicker_places(edit draft: Draft) {
+  weeks = weeks_to_order(draft)
 
   // A week's new first or last run may open up a better place in the week next to it.
   loop {
@@ -32,6 +35,12 @@ pub fn improve(edit draft: Draft, edit rng: Rng, tries: Size) {
     for week in weeks { move_single_runs(edit draft, week) }
     if draft.score().changeover_minutes == before { return }
   }
+}
+
+fn weeks_to_order(draft: Draft) -> List<Size> {
+  List<Size>
+    .filled_by(draft.unplanned(), week => week)
+    .filter(week => week >= draft.problem.frozen_weeks and not draft.sequence(week).is_empty())
 }
 
 // Upsets the first week's order, and then mends each week's in turn. Only the last of them minds
