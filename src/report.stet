@@ -44,12 +44,12 @@ fn left(heading: Str) -> Column { Column { heading, align: :left } }
 
 fn right(heading: Str) -> Column { Column { heading, align: :right } }
 
-fn lay_out(columns: [Column], rows: [List<Text>]) -> Text {
+fn lay_out(columns: [Column], take rows: List<List<Text>>) -> Text {
   header: List<List<Text>> = [columns.map(column => column.heading)]
   unicode.format_table(header + rows, columns.map(column => column.align))
 }
 
-fn cells(names: [Text], numbers: [Int]) -> List<Text> {
+fn cells(take names: List<Text>, numbers: [Int]) -> List<Text> {
   names + numbers.map(number => number.with_commas())
 }
 
